@@ -1,0 +1,23 @@
+fn span(start: Int, end: Int, cores: Int) -> Span { Span { start, end, cores } }
+
+fn plan_with(cores: Int, holds: [Span]) -> Plan {
+  var plan = Plan(cores, holds.size)
+  for rank, hold in holds { plan.set_hold(rank, hold) }
+  plan
+}
+
+test "a job backfills a gap only if its whole estimate fits" {
+  plan = plan_with(4, [span(0, 10, 2), span(10, 15, 4)])
+  expect plan.earliest_fit(1, 2, 9) == 1
+  expect plan.earliest_fit(1, 2, 10) == 15
+  expect plan.earliest_fit(1, 3, 1) == 15
+  expect plan.earliest_fit(20, 4, 1) == 20
+}
+
+test "outages add up, even past the machine's size" {
+  var plan = Plan(2, 0)
+  plan.add_outage(span(4, 7, 2))
+  plan.add_outage(span(4, 9, 1))
+  expect plan.earliest_fit(4, 1, 3) == 7
+  expect plan.earliest_fit(4, 2, 3) == 9
+}
