@@ -43,6 +43,29 @@ pub spec fn Plan.fits(self, others: [Span?], start: Int, end: Int, cores: Int) -
   every time in start..end { cores + held(others, time) <= @capacity(time) }
 }
 
+pub spec fn Plan.is_within_capacity(self, time: Int) -> Bool {
+  held(@holds, time) <= @capacity(time)
+}
+
+// Whether this job fits at no earlier start from `now` on, with all other holds left in place.
+pub spec fn Plan.is_settled(self, now: Int, rank: Int) -> Bool {
+  if not (0 <= rank < @holds.size) { return false }
+  hold = @holds[rank] else return false
+  every start in now..hold.start {
+    not @fits(@holds.with_item_at(rank, none), start, start + hold.end - hold.start, hold.cores)
+  }
+}
+
+// Whether a hold is as it was, or has only moved earlier, and to no start before `now`.
+pub spec fn is_same_or_earlier(after: Span?, before: Span?, now: Int) -> Bool {
+  if after == before { return true }
+  after is some(moved)
+    and before is some(original)
+    and now <= moved.start < original.start
+    and moved.end - moved.start == original.end - original.start
+    and moved.cores == original.cores
+}
+
 pub fn Plan.new(cores: Int, job_count: Size) -> Plan {
   Plan { cores, outages: [], holds: List.filled(job_count, none), timeline: Timeline() }
 }
@@ -73,4 +96,60 @@ pub fn Plan.earliest_fit(self, now: Int, cores: Int, estimate: Int) -> Int {
   claim terminates
 
   @timeline.first_gap(@cores - cores, estimate, now, Int.max_value())
+}
+
+// P2: one pass of R10 over the reservations of the jobs in `queue`. Returns whether any moved.
+pub fn Plan.compress_once(edit self, now: Int, queue: [Int]) -> Bool {
+  claim @cores == old @cores and @outages == old @outages and @holds.size == old @holds.size
+  claim every rank, hold in @holds { is_same_or_earlier(hold, (old @holds)[rank], now) }
+  claim every rank, hold in @holds { queue.has(rank) or hold == (old @holds)[rank] }
+  claim every time: Int {
+    if (old self).is_within_capacity(time) { @is_within_capacity(time) }
+  }
+
+  claim if not result {
+    @holds == old @holds and every rank in queue { @is_settled(now, rank) }
+  }
+
+  var has_moved = false
+  for at, job in queue {
+    invariant @cores == old @cores and @outages == old @outages and @holds.size == old @holds.size
+    invariant every rank, hold in @holds { is_same_or_earlier(hold, (old @holds)[rank], now) }
+    invariant every rank, hold in @holds { queue.has(rank) or hold == (old @holds)[rank] }
+    invariant every time: Int {
+      if (old self).is_within_capacity(time) { @is_within_capacity(time) }
+    }
+
+    invariant if not has_moved {
+      identical(self, old self) and every rank in queue[..at] { (old self).is_settled(now, rank) }
+    }
+
+    if @move_to_earliest_fit(now, job) { has_moved = true }
+  }
+
+  has_moved
+}
+
+// Returns whether the job's reservation moved.
+fn Plan.move_to_earliest_fit(edit self, now: Int, rank: Int) -> Bool {
+  require 0 <= rank < @holds.size
+  claim @cores == old @cores and @outages == old @outages and @holds.size == old @holds.size
+  claim @holds == (old @holds).with_item_at(rank, @holds[rank])
+  claim is_same_or_earlier(@holds[rank], (old @holds)[rank], now)
+  claim every time: Int {
+    if (old self).is_within_capacity(time) { @is_within_capacity(time) }
+  }
+
+  claim @is_settled(now, rank)
+  claim result or identical(self, old self)
+
+  // The job already has its cores from its old start on, so it only needs room before that. This
+  // saves lifting a reservation that turns out not to move.
+  hold = @holds[rank] else panic("every queued job has a reservation")
+  estimate = hold.end - hold.start
+  start = @timeline.first_gap(@cores - hold.cores, estimate, now, hold.start)
+  if start == hold.start { return false }
+
+  @set_hold(rank, Span { start, end: start + estimate, cores: hold.cores })
+  true
 }

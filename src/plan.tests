@@ -21,3 +21,19 @@ test "outages add up, even past the machine's size" {
   expect plan.earliest_fit(4, 1, 3) == 7
   expect plan.earliest_fit(4, 2, 3) == 9
 }
+
+test "a pass leaves later reservations in place, so the spec's second example takes two" {
+  var plan = plan_with(4, [span(15, 25, 4), span(10, 15, 2)])
+  plan.add_outage(span(2, 5, 1))
+  expect plan.compress_once(2, [0, 1])
+  expect plan.holds == [span(15, 25, 4), span(2, 7, 2)]
+  expect plan.compress_once(2, [0, 1])
+  expect plan.holds == [span(7, 17, 4), span(2, 7, 2)]
+  expect not plan.compress_once(2, [0, 1])
+}
+
+test "a reservation can slide into a gap that is shorter than itself" {
+  var plan = plan_with(1, [span(0, 4, 1), span(5, 15, 1)])
+  expect plan.compress_once(3, [1])
+  expect plan.holds == [span(0, 4, 1), span(4, 14, 1)]
+}
