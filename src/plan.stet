@@ -6,6 +6,8 @@ import ./timeline { Timeline }
 pub data Span { start: Int, end: Int, cores: Int } where start < end, cores > 0
 
 // A job is known by its rank, which is its place in queue order.
+pub data Reservation { rank: Int, hold: Span }
+
 pub type Plan {
   pub readonly cores: Int,
   pub readonly outages: List<Span>,
@@ -152,4 +154,57 @@ fn Plan.move_to_earliest_fit(edit self, now: Int, rank: Int) -> Bool {
 
   @set_hold(rank, Span { start, end: start + estimate, cores: hold.cores })
   true
+}
+
+// Whether this span fits beside all the holds.
+pub fn Plan.has_room_for(self, span: Span) -> Bool {
+  require span.cores <= @cores
+  claim result == @fits(@holds, span.start, span.end, span.cores)
+
+  room = @cores - span.cores
+  @timeline.first_gap(room, span.end - span.start, span.start, span.end) == span.start
+}
+
+// P3: puts back, in order, each lifted reservation that still fits (R9). The result has an item for
+// each of them, which is its hold if it was kept.
+pub fn Plan.put_back(edit self, lifted: [Reservation]) -> List<Span?> {
+  claim @cores == old @cores and @outages == old @outages
+  claim result.size == lifted.size
+  claim every at, reservation in lifted {
+    result[at] == (old self).kept_if_it_fits(reservation.hold, result[..at])
+  }
+
+  claim @holds == with_kept(old @holds, lifted, result)
+
+  var kept = List<Span?>()
+  for done, next in lifted {
+    invariant @cores == old @cores and @outages == old @outages and kept.size == done
+    invariant every time: Int { held(@holds, time) == held(old @holds + kept, time) }
+    invariant every at in 0..done {
+      kept[at] == (old self).kept_if_it_fits(lifted[at].hold, kept[..at])
+    }
+
+    invariant @holds == with_kept(old @holds, lifted, kept)
+
+    if @holds[next.rank] is not none { panic("a lifted job has no hold") }
+    hold: Span? = if @has_room_for(next.hold) { next.hold } else { none }
+    @set_hold(next.rank, hold)
+    kept.push(hold)
+  }
+
+  kept
+}
+
+// The hold unchanged if it fits beside this plan's holds and those kept before it, or else none.
+pub spec fn Plan.kept_if_it_fits(self, hold: Span, kept_before: [Span?]) -> Span? {
+  if @fits(@holds + kept_before, hold.start, hold.end, hold.cores) { hold } else { none }
+}
+
+// The holds by rank, once each lifted job has been given its item of `kept`.
+pub spec fn with_kept(holds: [Span?], lifted: [Reservation], kept: [Span?]) -> [Span?] {
+  last = kept.size - 1
+  if not (0 <= last < lifted.size) { return holds }
+  before = with_kept(holds, lifted, kept[..last])
+  rank = lifted[last].rank
+  if 0 <= rank < before.size { before.with_item_at(rank, kept[last]) } else { before }
 }

@@ -37,3 +37,17 @@ test "a reservation can slide into a gap that is shorter than itself" {
   expect plan.compress_once(3, [1])
   expect plan.holds == [span(0, 4, 1), span(4, 14, 1)]
 }
+
+test "a reservation is put back beside those kept before it, and not those that were dropped" {
+  var plan = Plan(4, 4)
+  plan.set_hold(0, span(0, 10, 2))
+  plan.add_outage(span(3, 17, 2))
+  kept = plan.put_back([
+    Reservation { rank: 1, hold: span(10, 15, 3) },
+    Reservation { rank: 2, hold: span(10, 20, 1) },
+    Reservation { rank: 3, hold: span(16, 30, 2) },
+  ])
+
+  expect kept == [none, span(10, 20, 1), none]
+  expect plan.holds == [span(0, 10, 2), none, span(10, 20, 1), none]
+}
