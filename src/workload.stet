@@ -1,0 +1,149 @@
+// The input: its records, their limits and their faults.
+
+const max_records = 100_000
+
+pub type Time = Int where 0 <= it <= 4_000_000_000
+pub type Seconds = Int where 1 <= it <= 10_000_000
+pub type Cores = Int where 1 <= it <= 1_000_000
+
+pub data Job { id: Text, submit: Time, cores: Cores, estimate: Seconds, runtime: Seconds }
+pub data Shortening { time: Time, job_index: Size, estimate: Seconds }
+pub data Outage { time: Time, cores: Cores, duration: Seconds }
+
+// Each list is in input order.
+pub data Workload {
+  cores: Cores,
+  jobs: List<Job> = [],
+  shortenings: List<Shortening> = [],
+  outages: List<Outage> = [],
+}
+
+pub table Fault | word: Str {
+  syntax        | "syntax"
+  missing_cores | "missing-cores"
+  range         | "range"
+  duplicate     | "duplicate"
+  unknown_job   | "unknown-job"
+}
+
+// An input with no records has no line to blame.
+pub data InvalidInput { line: Int?, fault: Fault }
+
+pub fn InvalidInput.message(self) -> Text {
+  if @line is some(number) { "line {number}: {@fault.word}" } else { @fault.word }
+}
+
+// A record that is well formed, but whose numbers may be out of range.
+type Record =
+  | cores(count: Int)
+  | job(id: Text, submit: Int, cores: Int, estimate: Int, runtime: Int)
+  | shorten(time: Int, id: Text, estimate: Int)
+  | outage(time: Int, cores: Int, duration: Int)
+
+type Parser { workload: Workload? = none, index_by_id: Map<Text, Size> = Map(), records: Int = 0 }
+
+pub fn parse(input: [u8]) -> Workload {
+  var parser = Parser {}, rest = input, number = 0
+  while not rest.is_empty() {
+    number += 1
+    (line, after) = cut_line(rest)
+    parser.add_line(line) catch fault { fail InvalidInput { line: number, fault } }
+    rest = after
+  }
+
+  parser.workload else fail InvalidInput { line: none, fault: :missing_cores }
+}
+
+// Returns the first line without its LF or CRLF, and all that follows it.
+fn cut_line(input: [u8]) -> ([u8], [u8]) {
+  (line, some(rest)) = input.cut('\n') else return (input, input[input.size..])
+  (line.strip_suffix("\r") else line, rest)
+}
+
+// The checks are in the order in which the spec ranks their faults.
+fn Parser.add_line(edit self, line: [u8]) {
+  fields = fields_of(line)
+  if fields.is_empty() { return }
+
+  record = parse_record(fields) else fail Fault.syntax
+  @records += 1
+  edit workload = @workload else {
+    :cores(count) = record else fail Fault.missing_cores
+    @workload = Workload { cores: to_cores(count) }
+    return
+  }
+
+  if @records > max_records { fail Fault.range }
+  match record {
+    :cores(count) => {
+      _ = to_cores(count)
+      fail Fault.duplicate
+    }
+    :job(id, submit, cores, estimate, runtime) => {
+      job = Job {
+        id,
+        submit: to_time(submit),
+        cores: workload.to_share(cores),
+        estimate: to_seconds(estimate),
+        runtime: to_seconds(runtime),
+      }
+
+      if @index_by_id.has(id) { fail Fault.duplicate }
+      @index_by_id[id] = workload.jobs.size
+      workload.jobs.push(job)
+    }
+    :shorten(time, id, estimate) => workload.shortenings.push(Shortening {
+      time: to_time(time),
+      estimate: to_seconds(estimate),
+      job_index: @index_by_id.get(id) else fail Fault.unknown_job,
+    })
+    :outage(time, cores, duration) => workload.outages.push(Outage {
+      time: to_time(time),
+      cores: workload.to_share(cores),
+      duration: to_seconds(duration),
+    })
+  }
+}
+
+const blanks = ascii_set(" \t")
+
+fn fields_of(line: [u8]) -> List<[u8]> {
+  (content, _) = line.cut('#')
+  content.split_in(blanks).filter(field => not field.is_empty())
+}
+
+fn parse_record(fields: [[u8]]) -> Record? {
+  match fields {
+    ["cores", count] => :cores(try parse_number(count))
+    ["job", id, submit, cores, estimate, runtime] => :job(
+      try parse_id(id),
+      try parse_number(submit),
+      try parse_number(cores),
+      try parse_number(estimate),
+      try parse_number(runtime),
+    )
+    ["shorten", time, id, estimate] =>
+      :shorten(try parse_number(time), try parse_id(id), try parse_number(estimate))
+    ["fail", time, cores, duration] =>
+      :outage(try parse_number(time), try parse_number(cores), try parse_number(duration))
+    else => none
+  }
+}
+
+// A number too long for an Int is still well formed. It's read as one that is past every limit.
+fn parse_number(field: [u8]) -> Int? { try field.parse_size_clamped() }
+
+fn parse_id(field: [u8]) -> Str? {
+  is_id = field.size <= 64 and field.all(c => c.is_letter() or c.is_digit() or c is '_' | '-' | '.')
+  if is_id { field.utf8() } else { none }
+}
+
+fn to_time(number: Int) -> Time { Time.of(number) else fail Fault.range }
+fn to_seconds(number: Int) -> Seconds { Seconds.of(number) else fail Fault.range }
+fn to_cores(number: Int) -> Cores { Cores.of(number) else fail Fault.range }
+
+// A count of this machine's cores.
+fn Workload.to_share(self, number: Int) -> Cores {
+  if number > @cores { fail Fault.range }
+  to_cores(number)
+}

@@ -1,0 +1,100 @@
+fn verdict(input: [u8]) -> Text {
+  _ = parse(input) catch e { return e.message() }
+  "ok"
+}
+
+// The verdict on a third line, after a machine of 4 cores and a job named a.
+fn third_line(line: Str) -> Text { verdict("cores 4\njob a 0 1 1 1\n{line}") }
+
+test "blanks, comments, line ends and leading zeros" {
+  input = "# café\r\n\n \tcores\t 04 \r\njob A_z-0.9 7 4 {"0".repeat(50)}9 3#x\n"
+    + "fail 4000000000 1 10000000\nshorten 0 A_z-0.9 1"
+
+  expect parse(input) == Workload {
+    cores: 4,
+    jobs: [Job { id: "A_z-0.9", submit: 7, cores: 4, estimate: 9, runtime: 3 }],
+    shortenings: [Shortening { time: 0, job_index: 0, estimate: 1 }],
+    outages: [Outage { time: 4_000_000_000, cores: 1, duration: 10_000_000 }],
+  }
+}
+
+test "syntax" {
+  line = each(
+    "Job b 0 1 1 1",
+    "job b 0 1 1",
+    "job b 0 1 1 1 1",
+    "cores",
+    "fail 0 1",
+    "shorten 0 a",
+    "job b -1 1 1 1",
+    "job b +1 1 1 1",
+    "job b 1_0 1 1 1",
+    "job b 1.0 1 1 1",
+    "job b/c 0 1 1 1",
+    "job é 0 1 1 1",
+    "shorten 0 a! 1",
+    "fail 0 1 1\r",
+    "fail 0 1 1\r\r\n",
+    "fail 0\r1 1",
+    "fail 0\u{c}1 1",
+    "fail 99999999999999999999999x 1 1",
+  )
+
+  expect third_line(line) == "line 3: syntax"
+}
+
+test "range" {
+  line = each(
+    "job b 4000000001 1 1 1",
+    "job b 0 0 1 1",
+    "job b 0 5 1 1",
+    "job b 0 1 0 1",
+    "job b 0 1 10000001 1",
+    "job b 0 1 1 0",
+    "job b 0 1 1 10000001",
+    "shorten 4000000001 a 1",
+    "shorten 0 a 0",
+    "shorten 0 a 10000001",
+    "fail 4000000001 1 1",
+    "fail 0 0 1",
+    "fail 0 5 1",
+    "fail 0 1 0",
+    "fail 0 1 10000001",
+    "fail 18446744073709551617 1 1",
+  )
+
+  expect third_line(line) == "line 3: range"
+}
+
+test "the machine's size comes first, and once" {
+  expect verdict("") == "missing-cores"
+  expect verdict("\n# nothing\n") == "missing-cores"
+  expect verdict("\nfail 0 1 1\ncores 1") == "line 2: missing-cores"
+  expect verdict("\u{feff}cores 1") == "line 1: syntax"
+  expect verdict("cores 0") == "line 1: range"
+  expect verdict("cores 1000001") == "line 1: range"
+  expect verdict("cores 1000000") == "ok"
+  expect third_line("cores 4") == "line 3: duplicate"
+}
+
+test "IDs" {
+  expect third_line("job {"x".repeat(64)} 0 1 1 1") == "ok"
+  expect third_line("job {"x".repeat(65)} 0 1 1 1") == "line 3: syntax"
+  expect third_line("job A 0 1 1 1") == "ok"
+  expect third_line("job a 0 1 1 1") == "line 3: duplicate"
+  expect third_line("shorten 0 b 1\njob b 0 1 1 1") == "line 3: unknown-job"
+}
+
+test "a line with two faults gets the one that the spec lists first" {
+  expect verdict("job a x 1 1 1") == "line 1: syntax"
+  expect verdict("job a 0 0 1 1") == "line 1: missing-cores"
+  expect third_line("job b 0 0 1 x") == "line 3: syntax"
+  expect third_line(each("cores 0", "job a 0 1 1 0", "shorten 0 b 0")) == "line 3: range"
+}
+
+test "the record after the 100,000th is out of range" {
+  full = "cores 1\n# not a record\n" + "fail 0 1 1\n".repeat(99_999)
+  expect verdict(full) == "ok"
+  expect verdict(full + "cores 1") == "line 100002: range"
+  expect verdict(full + "cores") == "line 100002: syntax"
+}
