@@ -1,0 +1,178 @@
+// Replays a workload by R4 to R13, visiting only the seconds at which something happens.
+import sorted { SortedSet }
+import ./plan { Plan, Span }
+import ./workload { Job, Workload }
+
+pub type Status = done | timeout
+
+// A job's final run.
+pub data Run { start: Int, end: Int, status: Status }
+
+pub data Outcome { job: Job, promised: Int, displaced: Int, run: Run }
+
+// The outcomes are in input order. `lost` is the core-seconds of the runs that were killed.
+pub data Replay { outcomes: List<Outcome>, lost: Int }
+
+pub data Placement { id: Text, is_running: Bool, hold: Span }
+
+pub fn replay(input: Workload) -> Replay {
+  var simulator = Simulator(input)
+  while simulator.next_event() is some(now) { simulator.step(now) }
+
+  Replay {
+    outcomes: simulator.ranks.map(rank => simulator.jobs[rank].outcome()),
+    lost: simulator.lost,
+  }
+}
+
+// Returns the jobs that are running or queued after the second `time`, in input order.
+pub fn plan_at(input: Workload, time: Int) -> List<Placement> {
+  var simulator = Simulator(input)
+  while simulator.next_event() is some(now) and now <= time { simulator.step(now) }
+
+  simulator.ranks.filter_map(rank => simulator.placement(rank))
+}
+
+type State = not_submitted | queued | running | ended(Run)
+
+type Progress {
+  job: Job,
+  estimate: Int,
+  state: State = :not_submitted,
+  promised: Int? = none,
+  displaced: Int = 0,
+}
+
+fn Progress.outcome(self) -> Outcome {
+  :ended(run) = @state else panic("every job has ended once there are no more events")
+  promised = @promised else panic("a job that has ended was submitted")
+  Outcome { job: @job, promised, displaced: @displaced, run }
+}
+
+// A time and a job's rank, so that jobs with the same time come in queue order.
+type Timed = (Int, Int)
+
+fn is_sooner(a: Timed, b: Timed) -> Bool { a < b }
+
+type Simulator {
+  jobs: List<Progress>,  // By rank, which is a job's place in queue order.
+  ranks: List<Int>,      // In input order.
+  plan: Plan,
+  submitted: Int = 0,  // The jobs below this rank have been submitted.
+  queue: SortedSet<Int> = SortedSet(),  // The ranks of the queued jobs.
+  starts: Heap<Timed> = Heap(),  // When each reservation starts.
+  ends: SortedSet<Timed> = SortedSet(),  // When each running job will end.
+  has_freed_time: Bool = false,  // Whether any hold gave up time since the last compression.
+  lost: Int = 0,
+}
+
+fn Simulator.new(input: Workload) -> Simulator {
+  // R4. The sort is stable, so ties stay in input order.
+  order =
+    List.filled_by(input.jobs.size, index => index).sorted_by(index => input.jobs[index].submit)
+  var ranks = List.filled(order.size, 0)
+  for rank, index in order { ranks[index] = rank }
+
+  Simulator {
+    jobs: order.map(index => Progress {
+      job: input.jobs[index],
+      estimate: input.jobs[index].estimate,
+    }),
+    ranks,
+    plan: Plan(input.cores, order.size),
+  }
+}
+
+fn Simulator.next_event(self) -> Int? {
+  times: [Int?; 3] = [
+    @ends.first().map(end => end.0),
+    @jobs.get(@submitted).map(next => next.job.submit),
+    @starts.peek().map(start => start.0),
+  ]
+
+  times.filter_map(time => time).min()
+}
+
+// R5.
+fn Simulator.step(edit self, now: Int) {
+  @end_jobs(now)
+  @compress(now)
+  @submit_jobs(now)
+  @start_jobs(now)
+}
+
+// R7.
+fn Simulator.end_jobs(edit self, now: Int) {
+  while @ends.first() is some((time, rank)) and time <= now {
+    start = @stop(rank, now)
+    status: Status = if now - start >= @jobs[rank].job.runtime { :done } else { :timeout }
+    @jobs[rank].state = :ended(Run { start, end: now, status })
+  }
+}
+
+// R10. Each reservation was at its earliest fit when it was last placed or checked, and only freed
+// time can give it an earlier one.
+fn Simulator.compress(edit self, now: Int) {
+  if not @has_freed_time { return }
+
+  queue = @queue.keys()
+  while @plan.compress_once(now, queue) {}
+  @starts = Heap.of(queue.map(rank => (@hold(rank).start, rank)), is_sooner)
+  @has_freed_time = false
+}
+
+// R11.
+fn Simulator.submit_jobs(edit self, now: Int) {
+  while @submitted < @jobs.size and @jobs[@submitted].job.submit == now {
+    rank = @submitted
+    @submitted += 1
+    promised = @reserve(rank, now)
+    @jobs[rank].promised = promised
+  }
+}
+
+// R12.
+fn Simulator.start_jobs(edit self, now: Int) {
+  while @starts.peek() is some((time, rank)) and time == now {
+    @starts.pop(is_sooner)
+    _ = @queue.remove(rank)
+    @jobs[rank].state = :running
+    _ = @ends.add((@end_time(rank), rank))
+  }
+}
+
+// Queues a job that has no hold at its earliest fit, and returns that start.
+fn Simulator.reserve(edit self, rank: Int, now: Int) -> Int {
+  cores = @jobs[rank].job.cores
+  estimate = @jobs[rank].estimate
+  start = @plan.earliest_fit(now, cores, estimate)
+  @plan.set_hold(rank, Span { start, end: start + estimate, cores })
+  @starts.push((start, rank), is_sooner)
+  _ = @queue.add(rank)
+  @jobs[rank].state = :queued
+  start
+}
+
+// Takes a running job off the machine, and returns when it had started.
+fn Simulator.stop(edit self, rank: Int, now: Int) -> Int {
+  hold = @hold(rank)
+  _ = @ends.remove((@end_time(rank), rank))
+  @plan.set_hold(rank, none)
+  if now < hold.end { @has_freed_time = true }
+  hold.start
+}
+
+// When a running job reaches its runtime or its current estimate.
+fn Simulator.end_time(self, rank: Int) -> Int {
+  hold = @hold(rank)
+  min(hold.start + @jobs[rank].job.runtime, hold.end)
+}
+
+fn Simulator.hold(self, rank: Int) -> Span {
+  @plan.holds[rank] else panic("a running or reserved job has a hold")
+}
+
+fn Simulator.placement(self, rank: Int) -> Placement? {
+  hold = try @plan.holds[rank]
+  Placement { id: @jobs[rank].job.id, is_running: @jobs[rank].state is :running, hold }
+}

@@ -1,0 +1,31 @@
+// Each job's promised start, start and end.
+fn times(input: Str) -> List<(Int, Int, Int)> {
+  replay(workload.parse(input)).outcomes.map(job => (job.promised, job.run.start, job.run.end))
+}
+
+test "a short job starts ahead of a reservation, and a longer one waits" {
+  expect times("cores 4\njob a 0 2 10 10\njob b 0 4 5 5\njob c 1 2 9 9\njob d 1 2 10 10")
+    == [(0, 0, 10), (10, 10, 15), (1, 1, 10), (15, 15, 25)]
+}
+
+test "an early end moves the queue up" {
+  expect times("cores 4\njob a 0 2 10 2\njob b 0 2 6 6\njob c 0 4 5 5\njob d 0 2 4 4")
+    == [(0, 0, 2), (0, 0, 6), (10, 6, 11), (6, 2, 6)]
+}
+
+test "the queue is in order of submission, and idle time is skipped" {
+  expect times("cores 1\njob a 4000000000 1 5 5\njob b 3999999999 1 5 9") == [
+    (4_000_000_004, 4_000_000_004, 4_000_000_009),
+    (3_999_999_999, 3_999_999_999, 4_000_000_004),
+  ]
+}
+
+test "a plan has the jobs that are submitted and not ended, with their estimates" {
+  input = workload.parse("cores 1\njob a 1 1 5 3\njob b 2 1 4 4")
+  expect plan_at(input, 0) == []
+  expect plan_at(input, 3) == [
+    Placement { id: "a", is_running: true, hold: Span { start: 1, end: 6, cores: 1 } },
+    Placement { id: "b", is_running: false, hold: Span { start: 6, end: 10, cores: 1 } },
+  ]
+  expect plan_at(input, 8) == []
+}
