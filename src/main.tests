@@ -1,0 +1,110 @@
+// These tests run the real main on a simulated machine.
+import server/scenarios { CommandResult, run_command }
+
+// The input is in the file w.txt if the arguments name that, and otherwise on standard input.
+fn run(arguments: Str, input: Str) -> CommandResult {
+  var outcome = CommandResult {}
+  scenarios.run(main, autostart: false, files: [("w.txt", input)], () => {
+    outcome = run_command(arguments, input: if arguments.contains("w.txt") { "" } else { input })
+  })
+
+  outcome
+}
+
+fn success(lines: Str) -> CommandResult { CommandResult { stdout: "{lines}\n" } }
+
+fn failure(exit_code: u8, message: Str) -> CommandResult {
+  CommandResult { exit_code, stderr: "error: {message}\n" }
+}
+
+test "the option may come before or after the file" with scenarios {
+  arguments = each("--plan 2", "--plan 002 w.txt", "w.txt --plan 2", "- --plan 2", "--plan 2 -")
+  expect run(arguments, "cores 1\njob a 0 1 5 3") == success("a running 0 5")
+}
+
+test "an empty plan prints nothing" with scenarios {
+  expect run("--plan 4000000000", "cores 1\njob a 0 1 5 3") == CommandResult {}
+}
+
+test "arguments are checked before the input" with scenarios {
+  arguments = each(
+    "--help",
+    "-x",
+    "--",
+    "--plan=1",
+    "--plan",
+    "--plan ''",
+    "--plan x",
+    "--plan -1",
+    "--plan +1",
+    "--plan 4000000001",
+    "--plan 99999999999999999999",
+    "--plan 1 --plan 1",
+    "w.txt w.txt",
+    "- -",
+    "absent.txt --plan",
+  )
+
+  expect run(arguments, "nonsense") == failure(2, "usage")
+}
+
+test "a file that can't be read is named" with scenarios {
+  name = each("absent.txt", "two words", ".", "")
+  expect run("'{name}'", "") == failure(3, "cannot read {name}")
+}
+
+test "the whole input is checked, even for a plan" with scenarios {
+  (input, message) = each(
+    ("", "missing-cores"),
+    ("cores 4\njob a 0 5 10 10\n", "line 2: range"),
+    ("cores 4\njob a -1 2 10 10\n", "line 2: syntax"),
+    ("cores 4\njob a 0 1 1 1\njob a 9 1 1 1\n", "line 3: duplicate"),
+  )
+
+  expect run(each("", "--plan 0"), input) == failure(1, message)
+}
+
+test "example: a job backfills if it delays nobody" with scenarios {
+  input = "cores 4\njob a 0 2 10 10\njob b 0 4 5 5\njob c 1 2 9 9\njob d 1 2 10 10\n"
+  output = """
+    a promised=0 start=0 end=10 wait=0 displaced=0 status=done
+    b promised=10 start=10 end=15 wait=10 displaced=0 status=done
+    c promised=1 start=1 end=10 wait=0 displaced=0 status=done
+    d promised=15 start=15 end=25 wait=14 displaced=0 status=done
+    total jobs=4 makespan=25 mean_wait=6.00 utilization=78.00 lost=0
+    """
+
+  expect run("w.txt", input) == success(output)
+}
+
+test "example: an early end compresses the queue" with scenarios {
+  input = "cores 4\njob a 0 2 10 2\njob b 0 2 6 6\njob c 0 4 5 5\njob d 0 2 4 4\n"
+  output = """
+    a promised=0 start=0 end=2 wait=0 displaced=0 status=done
+    b promised=0 start=0 end=6 wait=0 displaced=0 status=done
+    c promised=10 start=6 end=11 wait=6 displaced=0 status=done
+    d promised=6 start=2 end=6 wait=2 displaced=0 status=done
+    total jobs=4 makespan=11 mean_wait=2.00 utilization=100.00 lost=0
+    """
+
+  expect run("", input) == success(output)
+}
+
+test "example: the latest submission, and a half that rounds up" with scenarios {
+  input = "cores 32\njob a 4000000000 1 5 1"
+  output = """
+    a promised=4000000000 start=4000000000 end=4000000001 wait=0 displaced=0 status=done
+    total jobs=1 makespan=1 mean_wait=0.00 utilization=3.13 lost=0
+    """
+
+  expect run("", input) == success(output)
+}
+
+test "example: no jobs" with scenarios {
+  input = "# idle machine\n\ncores 8 # no jobs\n"
+  output = """
+    total jobs=0 makespan=0 mean_wait=0.00 utilization=0.00 lost=0
+    """
+
+  expect run("", input) == success(output)
+}
