@@ -108,3 +108,15 @@ test "example: no jobs" with scenarios {
 
   expect run("", input) == success(output)
 }
+
+test "example: a shortened job times out" with scenarios {
+  input = "cores 1\njob a 0 1 10 10\njob b 0 1 4 9\njob c 0 1 2 2\nshorten 5 a 2\nshorten 6 b 8\n"
+  output = """
+    a promised=0 start=0 end=5 wait=0 displaced=0 status=timeout
+    b promised=10 start=5 end=9 wait=5 displaced=0 status=timeout
+    c promised=14 start=9 end=11 wait=9 displaced=0 status=done
+    total jobs=3 makespan=11 mean_wait=4.67 utilization=100.00 lost=0
+    """
+
+  expect run("", input) == success(output)
+}

@@ -1,7 +1,7 @@
 // Replays a workload by R4 to R13, visiting only the seconds at which something happens.
 import sorted { SortedSet }
 import ./plan { Plan, Span }
-import ./workload { Job, Workload }
+import ./workload { Job, Shortening, Workload }
 
 pub type Status = done | timeout
 
@@ -55,8 +55,9 @@ type Timed = (Int, Int)
 fn is_sooner(a: Timed, b: Timed) -> Bool { a < b }
 
 type Simulator {
-  jobs: List<Progress>,  // By rank, which is a job's place in queue order.
-  ranks: List<Int>,      // In input order.
+  jobs: List<Progress>,           // By rank, which is a job's place in queue order.
+  ranks: List<Int>,               // In input order.
+  shortenings: List<Shortening>,  // Those still to come, with the next one last.
   plan: Plan,
   submitted: Int = 0,  // The jobs below this rank have been submitted.
   queue: SortedSet<Int> = SortedSet(),  // The ranks of the queued jobs.
@@ -79,14 +80,16 @@ fn Simulator.new(input: Workload) -> Simulator {
       estimate: input.jobs[index].estimate,
     }),
     ranks,
+    shortenings: input.shortenings.sorted_by(shortening => -shortening.time),
     plan: Plan(input.cores, order.size),
   }
 }
 
 fn Simulator.next_event(self) -> Int? {
-  times: [Int?; 3] = [
+  times: [Int?; 4] = [
+    @shortenings.last()?.time,
     @ends.first().map(end => end.0),
-    @jobs.get(@submitted).map(next => next.job.submit),
+    @jobs.get(@submitted)?.job.submit,
     @starts.peek().map(start => start.0),
   ]
 
@@ -95,10 +98,32 @@ fn Simulator.next_event(self) -> Int? {
 
 // R5.
 fn Simulator.step(edit self, now: Int) {
+  @shorten_jobs(now)
   @end_jobs(now)
   @compress(now)
   @submit_jobs(now)
   @start_jobs(now)
+}
+
+// R6.
+fn Simulator.shorten_jobs(edit self, now: Int) {
+  while @shortenings.last() is some(shortening) and shortening.time == now {
+    @shorten(@ranks[shortening.job_index], shortening.estimate)
+    @shortenings.pop()
+  }
+}
+
+// A running job's end may move into the past, and R7 then ends it in this same second.
+fn Simulator.shorten(edit self, rank: Int, estimate: Int) {
+  if estimate >= @jobs[rank].estimate { return }
+  @jobs[rank].estimate = estimate
+
+  hold = @plan.holds[rank] else return
+  is_running = @jobs[rank].state is :running
+  if is_running { _ = @ends.remove((@end_time(rank), rank)) }
+  @plan.set_hold(rank, Span { ..hold, end: hold.start + estimate })
+  if is_running { _ = @ends.add((@end_time(rank), rank)) }
+  @has_freed_time = true
 }
 
 // R7.

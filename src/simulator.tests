@@ -29,3 +29,11 @@ test "a plan has the jobs that are submitted and not ended, with their estimates
   ]
   expect plan_at(input, 8) == []
 }
+
+test "a job can be shortened before submission, in the queue or as it runs" {
+  jobs = "cores 1\njob a 2 1 10 10\njob b 2 1 10 10\njob c 2 1 1 1\n"
+  expect times(jobs + "shorten 0 b 4") == [(2, 2, 12), (12, 12, 16), (16, 16, 17)]
+  expect times(jobs + "shorten {each(5, 13)} b 4") == [(2, 2, 12), (12, 12, 16), (22, 16, 17)]
+  expect times(jobs + "shorten 19 b 4") == [(2, 2, 12), (12, 12, 19), (22, 19, 20)]
+  expect times(jobs + each("shorten 13 a 1", "shorten 0 a 11")) == times(jobs)
+}
