@@ -120,3 +120,47 @@ test "example: a shortened job times out" with scenarios {
 
   expect run("", input) == success(output)
 }
+
+test "example: an outage kills a job, and two passes move it up" with scenarios {
+  input = "cores 4\njob a 0 4 10 10\njob b 0 2 5 5\nfail 2 1 3\n"
+  output = """
+    a promised=0 start=7 end=17 wait=7 displaced=1 status=done
+    b promised=10 start=2 end=7 wait=2 displaced=0 status=done
+    total jobs=2 makespan=17 mean_wait=4.50 utilization=73.53 lost=8
+    """
+
+  expect run("", input) == success(output)
+}
+
+test "example: an outage displaces only what no longer fits" with scenarios {
+  input = "cores 4\njob a 0 2 10 10\njob b 0 4 5 5\njob c 0 3 5 5\nfail 3 1 14\n"
+  output = """
+    a running 0 10
+    b queued 17 22
+    c queued 10 15
+    """
+
+  expect run("--plan 3", input) == success(output)
+}
+
+test "example: outages are known before that second's submissions" with scenarios {
+  input = "cores 2\njob y 5 1 3 3\njob x 4 2 2 2\nfail 4 2 3\nfail 4 1 1\n"
+  output = """
+    y promised=9 start=9 end=12 wait=4 displaced=0 status=done
+    x promised=7 start=7 end=9 wait=3 displaced=0 status=done
+    total jobs=2 makespan=8 mean_wait=3.50 utilization=43.75 lost=0
+    """
+
+  expect run("-", input) == success(output)
+}
+
+test "example: of two jobs that started together, the later in the queue is killed" with scenarios {
+  input = "cores 2\njob a 0 1 6 6\njob b 0 1 6 6\nfail 2 1 10\n"
+  output = """
+    a promised=0 start=0 end=6 wait=0 displaced=0 status=done
+    b promised=0 start=6 end=12 wait=6 displaced=1 status=done
+    total jobs=2 makespan=12 mean_wait=3.00 utilization=50.00 lost=2
+    """
+
+  expect run("", input) == success(output)
+}

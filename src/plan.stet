@@ -165,6 +165,13 @@ pub fn Plan.has_room_for(self, span: Span) -> Bool {
   @timeline.first_gap(room, span.end - span.start, span.start, span.end) == span.start
 }
 
+// Whether the outages and holds at this second come to more cores than the machine has.
+pub fn Plan.is_overloaded(self, time: Int) -> Bool {
+  claim result == (failed(@outages, time) + held(@holds, time) > @cores)
+
+  @timeline.first_gap(@cores, 1, time, time + 1) != time
+}
+
 // P3: puts back, in order, each lifted reservation that still fits (R9). The result has an item for
 // each of them, which is its hold if it was kept.
 pub fn Plan.put_back(edit self, lifted: [Reservation]) -> List<Span?> {

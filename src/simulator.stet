@@ -1,7 +1,7 @@
 // Replays a workload by R4 to R13, visiting only the seconds at which something happens.
 import sorted { SortedSet }
-import ./plan { Plan, Span }
-import ./workload { Job, Shortening, Workload }
+import ./plan { Plan, Reservation, Span }
+import ./workload { Job, Outage, Shortening, Workload }
 
 pub type Status = done | timeout
 
@@ -58,10 +58,12 @@ type Simulator {
   jobs: List<Progress>,           // By rank, which is a job's place in queue order.
   ranks: List<Int>,               // In input order.
   shortenings: List<Shortening>,  // Those still to come, with the next one last.
+  outages: List<Outage>,          // Likewise.
   plan: Plan,
   submitted: Int = 0,  // The jobs below this rank have been submitted.
   queue: SortedSet<Int> = SortedSet(),  // The ranks of the queued jobs.
   starts: Heap<Timed> = Heap(),  // When each reservation starts.
+  running: SortedSet<Timed> = SortedSet(),  // When each running job started.
   ends: SortedSet<Timed> = SortedSet(),  // When each running job will end.
   has_freed_time: Bool = false,  // Whether any hold gave up time since the last compression.
   lost: Int = 0,
@@ -81,14 +83,16 @@ fn Simulator.new(input: Workload) -> Simulator {
     }),
     ranks,
     shortenings: input.shortenings.sorted_by(shortening => -shortening.time),
+    outages: input.outages.sorted_by(outage => -outage.time),
     plan: Plan(input.cores, order.size),
   }
 }
 
 fn Simulator.next_event(self) -> Int? {
-  times: [Int?; 4] = [
+  times: [Int?; 5] = [
     @shortenings.last()?.time,
     @ends.first().map(end => end.0),
+    @outages.last()?.time,
     @jobs.get(@submitted)?.job.submit,
     @starts.peek().map(start => start.0),
   ]
@@ -100,6 +104,7 @@ fn Simulator.next_event(self) -> Int? {
 fn Simulator.step(edit self, now: Int) {
   @shorten_jobs(now)
   @end_jobs(now)
+  if @begin_outages(now) is some(horizon) { @repair(now, horizon) }
   @compress(now)
   @submit_jobs(now)
   @start_jobs(now)
@@ -135,6 +140,66 @@ fn Simulator.end_jobs(edit self, now: Int) {
   }
 }
 
+// Adds this second's outages to the plan. Returns a time from which the holds are still within
+// capacity, or none if the outages only took cores that were spare.
+fn Simulator.begin_outages(edit self, now: Int) -> Int? {
+  var horizon: Int? = none
+  while @outages.last() is some(outage) and outage.time == now {
+    span = Span { start: now, end: now + outage.duration, cores: outage.cores }
+    if not @plan.has_room_for(span) { horizon = max(horizon else now, span.end) }
+    @plan.add_outage(span)
+    @outages.pop()
+  }
+
+  horizon
+}
+
+// R8 and R9. Everything fits from `horizon` on, so a reservation that starts there would be put
+// back, and can't be what keeps another out. It's left in place.
+fn Simulator.repair(edit self, now: Int, horizon: Int) {
+  lifted = @lift_reservations_before(horizon)
+  var displaced = @kill_excess(now)
+  for at, kept in @plan.put_back(lifted) {
+    rank = lifted[at].rank
+    if kept is some(hold) {
+      @starts.push((hold.start, rank), is_sooner)
+    } else {
+      displaced.push(rank)
+    }
+  }
+
+  for rank in displaced.sorted() {
+    _ = @reserve(rank, now)
+    @jobs[rank].displaced += 1
+    @has_freed_time = true
+  }
+}
+
+// Returns them in queue order.
+fn Simulator.lift_reservations_before(edit self, horizon: Int) -> List<Reservation> {
+  var lifted = List<Reservation>()
+  while @starts.peek() is some((start, rank)) and start < horizon {
+    @starts.pop(is_sooner)
+    lifted.push(Reservation { rank, hold: @hold(rank) })
+    @plan.set_hold(rank, none)
+  }
+
+  lifted.sorted_by(reservation => reservation.rank)
+}
+
+// Returns the ranks of the jobs that it killed. The reservations for `now` have to be lifted first,
+// so that only running jobs count toward the load.
+fn Simulator.kill_excess(edit self, now: Int) -> List<Int> {
+  var killed = List<Int>()
+  while @plan.is_overloaded(now) and @running.last() is some((_, rank)) {
+    start = @stop(rank, now)
+    @lost += @jobs[rank].job.cores * (now - start)
+    killed.push(rank)
+  }
+
+  killed
+}
+
 // R10. Each reservation was at its earliest fit when it was last placed or checked, and only freed
 // time can give it an earlier one.
 fn Simulator.compress(edit self, now: Int) {
@@ -162,6 +227,7 @@ fn Simulator.start_jobs(edit self, now: Int) {
     @starts.pop(is_sooner)
     _ = @queue.remove(rank)
     @jobs[rank].state = :running
+    _ = @running.add((now, rank))
     _ = @ends.add((@end_time(rank), rank))
   }
 }
@@ -181,6 +247,7 @@ fn Simulator.reserve(edit self, rank: Int, now: Int) -> Int {
 // Takes a running job off the machine, and returns when it had started.
 fn Simulator.stop(edit self, rank: Int, now: Int) -> Int {
   hold = @hold(rank)
+  _ = @running.remove((hold.start, rank))
   _ = @ends.remove((@end_time(rank), rank))
   @plan.set_hold(rank, none)
   if now < hold.end { @has_freed_time = true }

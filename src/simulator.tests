@@ -37,3 +37,15 @@ test "a job can be shortened before submission, in the queue or as it runs" {
   expect times(jobs + "shorten 19 b 4") == [(2, 2, 12), (12, 12, 19), (22, 19, 20)]
   expect times(jobs + each("shorten 13 a 1", "shorten 0 a 11")) == times(jobs)
 }
+
+test "no kill is undone, even if the job can start again at once" {
+  result = replay(workload.parse("cores 4\njob a 0 3 9 9\njob b 1 1 9 9\nfail 3 2 2"))
+  expect result.outcomes.map(job => (job.run.start, job.displaced)) == [(5, 1), (3, 1)]
+  expect result.lost == 3 * 3 + 1 * 2
+}
+
+test "a job that ends as an outage begins isn't killed, and one that was due is displaced" {
+  result = replay(workload.parse("cores 1\njob a 0 1 5 5\njob b 0 1 5 5\nfail 5 1 2"))
+  expect result.outcomes.map(job => (job.run.start, job.displaced)) == [(0, 0), (7, 1)]
+  expect result.lost == 0
+}
