@@ -1,3 +1,7 @@
+import random
+import ./model { Model, Record }
+import ./report
+
 // Each job's promised start, start and end.
 fn times(input: Str) -> List<(Int, Int, Int)> {
   replay(workload.parse(input)).outcomes.map(job => (job.promised, job.run.start, job.run.end))
@@ -48,4 +52,72 @@ test "a job that ends as an outage begins isn't killed, and one that was due is 
   result = replay(workload.parse("cores 1\njob a 0 1 5 5\njob b 0 1 5 5\nfail 5 1 2"))
   expect result.outcomes.map(job => (job.run.start, job.displaced)) == [(0, 0), (7, 1)]
   expect result.lost == 0
+}
+
+// A small workload. The seed also picks how crowded it is, and how long its jobs and outages are.
+fn random_workload(seed: u64) -> (Workload, Model) {
+  var rng = random.new(seed)
+  cores = 1 + rng.below(8)
+  period = 1 + rng.below(30)
+  longest = 1 + rng.below(15)
+  var text = "cores {cores}\n", records = List<Record>(), job_count = 0
+  for _ in 0..rng.below(28) {
+    kind = rng.below(5)
+    time = rng.below(if kind < 2 { period + 2 * longest } else { period })
+    size = 1 + rng.below(cores)
+    length = 1 + rng.below(longest)
+    if kind == 0 {
+      text.add("fail {time} {size} {length}\n")
+      records.push(:outage(time, size, length))
+    } else if kind == 1 and job_count > 0 {
+      id = "j{rng.below(job_count)}"
+      text.add("shorten {time} {id} {length}\n")
+      records.push(:shorten(time, id, length))
+    } else {
+      runtime = 1 + rng.below(longest)
+      text.add("job j{job_count} {time} {size} {length} {runtime}\n")
+      records.push(:job("j{job_count}", time, size, length, runtime))
+      job_count += 1
+    }
+  }
+
+  (workload.parse(text), Model(cores, records))
+}
+
+test "P6: both outputs match a model that steps through every second" (seed: u64) {
+  (input, fresh) = random_workload(seed)
+  var expected = fresh
+  while not expected.is_finished() {
+    expected.step()
+    expect report.plan_text(plan_at(input, expected.now)) == expected.plan()
+  }
+
+  expect report.replay_text(replay(input), input.cores) == expected.report()
+}
+
+test "P4: a job that was never displaced starts between its submission and its promise" (
+  seed: u64,
+) {
+  (input, _) = random_workload(seed)
+  for outcome in replay(input).outcomes {
+    if outcome.displaced == 0 {
+      expect outcome.job.submit <= outcome.run.start <= outcome.promised
+    }
+  }
+}
+
+test "P5: every job ends, and running jobs never use more than the capacity" (seed: u64) {
+  (input, _) = random_workload(seed)
+  var simulator = Simulator(input), now = 0
+  while simulator.next_event() is some(next) {
+    expect next >= now
+    if next == now { simulator.step(now) }
+
+    covering = input.outages.filter(outage => outage.time <= now < outage.time + outage.duration)
+    used = simulator.jobs.sum(entry => if entry.state is :running { entry.job.cores } else { 0 })
+    expect used <= max(input.cores - covering.sum(outage => outage.cores), 0)
+    now += 1
+  }
+
+  expect simulator.jobs.all(entry => entry.state is :ended(_))
 }

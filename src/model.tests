@@ -1,0 +1,200 @@
+// A model of the spec that steps through every second. It's written from the spec's words, and
+// calls nothing of the program's.
+
+pub type Record =
+  | job(id: Text, submit: Int, cores: Int, estimate: Int, runtime: Int)
+  | shorten(time: Int, id: Text, estimate: Int)
+  | outage(time: Int, cores: Int, duration: Int)
+
+type State = future | queued | running | done | timeout
+
+type Job {
+  id: Text,
+  submit: Int,
+  cores: Int,
+  estimate: Int,
+  runtime: Int,
+  state: State = :future,
+  has_hold: Bool = false,
+  start: Int = 0,
+  end: Int = 0,
+  promised: Int = 0,
+  displaced: Int = 0,
+}
+
+pub type Model {
+  cores: Int,
+  records: List<Record>,
+  jobs: List<Job>,
+  known_outages: List<(Int, Int)> = [],  // The cores and end of each.
+  pub readonly now: Int = -1,
+  lost: Int = 0,
+}
+
+pub fn Model.new(cores: Int, records: [Record]) -> Model {
+  var jobs = List<Job>()
+  for record in records {
+    if record is :job(id, submit, size, estimate, runtime) {
+      jobs.push(Job { id, submit, cores: size, estimate, runtime })
+    }
+  }
+
+  Model { cores, records, jobs }
+}
+
+pub fn Model.is_finished(self) -> Bool { @jobs.all(job => job.state is :done | :timeout) }
+
+// For a second from the current one on.
+pub fn Model.capacity(self, second: Int) -> Int {
+  max(0, @cores - @known_outages.sum(((cores, end)) => if second < end { cores } else { 0 }))
+}
+
+fn Model.fits(self, index: Int, start: Int) -> Bool {
+  for second in start..start + @jobs[index].estimate {
+    var used = @jobs[index].cores
+    for at, other in @jobs {
+      if at != index and other.has_hold and other.start <= second < other.start + other.estimate {
+        used += other.cores
+      }
+    }
+
+    if used > @capacity(second) { return false }
+  }
+
+  true
+}
+
+fn Model.reserve(edit self, index: Int) {
+  var start = @now
+  while not @fits(index, start) { start += 1 }
+  @jobs[index].start = start
+  @jobs[index].has_hold = true
+}
+
+fn Model.in_queue_order(self, state: State) -> List<Int> {
+  List
+    .filled_by(@jobs.size, index => index)
+    .filter(index => @jobs[index].state == state)
+    .sorted_by(index => (@jobs[index].submit, index))
+}
+
+pub fn Model.step(edit self) {
+  @now += 1
+  @shorten()
+  @end()
+  has_new_outage = @learn_outages()
+  @kill()
+  if has_new_outage { @repair() }
+  @compress()
+  @submit()
+  for index in @in_queue_order(:queued) {
+    if @jobs[index].start == @now { @jobs[index].state = :running }
+  }
+}
+
+fn Model.shorten(edit self) {
+  for record in @records {
+    if record is :shorten(time, id, estimate) and time == @now {
+      for edit job in @jobs {
+        if job.id == id { job.estimate = min(job.estimate, estimate) }
+      }
+    }
+  }
+}
+
+fn Model.end(edit self) {
+  for edit job in @jobs {
+    elapsed = @now - job.start
+    if job.state is :running and (elapsed >= job.runtime or elapsed >= job.estimate) {
+      job.state = if elapsed >= job.runtime { :done } else { :timeout }
+      job.end = @now
+      job.has_hold = false
+    }
+  }
+}
+
+fn Model.learn_outages(edit self) -> Bool {
+  known = @known_outages.size
+  for record in @records {
+    if record is :outage(time, cores, duration) and time == @now {
+      @known_outages.push((cores, time + duration))
+    }
+  }
+
+  @known_outages.size > known
+}
+
+fn Model.kill(edit self) {
+  loop {
+    running = @in_queue_order(:running)
+    if running.sum(index => @jobs[index].cores) <= @capacity(@now) { return }
+
+    var latest = running[0]
+    for index in running {
+      if @jobs[index].start >= @jobs[latest].start { latest = index }
+    }
+
+    @lost += @jobs[latest].cores * (@now - @jobs[latest].start)
+    @jobs[latest].state = :queued
+    @jobs[latest].has_hold = false
+  }
+}
+
+fn Model.repair(edit self) {
+  queue = @in_queue_order(:queued)
+  lifted = queue.filter(index => @jobs[index].has_hold)
+  for index in lifted { @jobs[index].has_hold = false }
+  for index in lifted { @jobs[index].has_hold = @fits(index, @jobs[index].start) }
+  for index in queue {
+    if not @jobs[index].has_hold {
+      @reserve(index)
+      @jobs[index].displaced += 1
+    }
+  }
+}
+
+fn Model.compress(edit self) {
+  loop {
+    before = @jobs.map(job => job.start)
+    for index in @in_queue_order(:queued) { @reserve(index) }
+    if @jobs.map(job => job.start) == before { return }
+  }
+}
+
+fn Model.submit(edit self) {
+  for index in 0..@jobs.size {
+    if @jobs[index].submit == @now {
+      @reserve(index)
+      @jobs[index].state = :queued
+      @jobs[index].promised = @jobs[index].start
+    }
+  }
+}
+
+pub fn Model.plan(self) -> Text {
+  @jobs
+    .filter(job => job.state is :running | :queued)
+    .map(job => "{job.id} {job.state.name} {job.start} {job.start + job.estimate}\n")
+    .join("")
+}
+
+pub fn Model.report(self) -> Text {
+  var text = ""
+  for job in @jobs {
+    text.add("{job.id} promised={job.promised} start={job.start} end={job.end}")
+    text.add(" wait={job.start - job.submit} displaced={job.displaced} status={job.state.name}\n")
+  }
+
+  span = (@jobs.map(job => job.end).max() else 0) - (@jobs.map(job => job.submit).min() else 0)
+  mean_wait = rounded(@jobs.sum(job => job.start - job.submit), @jobs.size)
+  used = rounded(100 * @jobs.sum(job => job.cores * (job.end - job.start)), @cores * span)
+  text.add("total jobs={@jobs.size} makespan={span} mean_wait={mean_wait}")
+  text + " utilization={used} lost={@lost}\n"
+}
+
+fn rounded(top: Int, bottom: Int) -> Text {
+  if bottom == 0 { return "0.00" }
+  thousandths = 1000 * top / bottom
+  hundredths = thousandths / 10 + Int(thousandths % 10 >= 5)
+  "{hundredths / 100}.{hundredths / 10 % 10}{hundredths % 10}"
+}
