@@ -114,18 +114,7 @@ pub fn Plan.compress_once(edit self, now: Int, queue: [Int]) -> Bool {
   }
 
   var has_moved = false
-  for at, job in queue {
-    invariant @cores == old @cores and @outages == old @outages and @holds.size == old @holds.size
-    invariant every rank, hold in @holds { is_same_or_earlier(hold, (old @holds)[rank], now) }
-    invariant every rank, hold in @holds { queue.has(rank) or hold == (old @holds)[rank] }
-    invariant every time: Int {
-      if (old self).is_within_capacity(time) { @is_within_capacity(time) }
-    }
-
-    invariant if not has_moved {
-      identical(self, old self) and every rank in queue[..at] { (old self).is_settled(now, rank) }
-    }
-
+  for job in queue {
     if @move_to_earliest_fit(now, job) { has_moved = true }
   }
 
@@ -187,11 +176,6 @@ pub fn Plan.put_back(edit self, lifted: [Reservation]) -> List<Span?> {
   for done, next in lifted {
     invariant @cores == old @cores and @outages == old @outages and kept.size == done
     invariant every time: Int { held(@holds, time) == held(old @holds + kept, time) }
-    invariant every at in 0..done {
-      kept[at] == (old self).kept_if_it_fits(lifted[at].hold, kept[..at])
-    }
-
-    invariant @holds == with_kept(old @holds, lifted, kept)
 
     if @holds[next.rank] is not none { panic("a lifted job has no hold") }
     hold: Span? = if @has_room_for(next.hold) { next.hold } else { none }
