@@ -4,7 +4,7 @@
 - Is a byte outside ASCII a fault inside a comment? Here it isn't, since everything from `#` on is ignored. Anywhere else it's `syntax`, and so is a byte-order mark.
 - Is an ID of over 64 characters `syntax` or `range`? Here it's `syntax`, since its length is part of an ID's form and isn't under Limits.
 - Does `cores` count toward the 100,000 records? Here it does.
-- What if the output can't be written? Here that's `error: cannot write output`, with exit 3.
+- What if the output can't be written? Here that's `error: cannot write output`, with exit 3, even if it's only that a pipe's reader has gone, as with `| head`.
 
 ## Rules that must always hold
 1. My job is promised the earliest start at which it fits (P1).

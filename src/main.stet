@@ -31,8 +31,9 @@ fn read_options() -> Options? {
   if expects_time { none } else { options }
 }
 
+// `unquoted_line` escapes every control character but a tab.
 fn report_error(exit_code: u8, message: Str) -> u8 {
-  io.report(exit_code, "error: {system.unquoted_line(message)}")
+  io.report(exit_code, "error: {system.unquoted_line(message.replace("\t", `\x09`))}")
 }
 
 fn main() -> u8 {
@@ -48,6 +49,7 @@ fn main() -> u8 {
     report.replay_text(simulator.replay(input), input.cores)
   }
 
-  io.with_stdout(add => add(output)) catch _ { return report_error(3, "cannot write output") }
+  // The buffered ways to print would end the program silently if the reader had gone.
+  io.write_stdout(output) catch _ { return report_error(3, "cannot write output") }
   0
 }

@@ -1,5 +1,5 @@
 // These tests run the real main on a simulated machine.
-import server/scenarios { CommandResult, run_command }
+import server/scenarios { CommandResult, run_command, start_command }
 
 // The input is in the file w.txt if the arguments name that, and otherwise on standard input.
 fn run(arguments: Str, input: Str) -> CommandResult {
@@ -51,6 +51,23 @@ test "arguments are checked before the input" with scenarios {
 test "a file that can't be read is named" with scenarios {
   name = each("absent.txt", "two words", ".", "")
   expect run("'{name}'", "") == failure(3, "cannot read {name}")
+}
+
+test "control characters in a file's name are escaped" with scenarios {
+  code = each(1..=32)
+  control = if code == 32 { 127 } else { code }
+  expect run("'a{Char(u8(control))}b'", "") == failure(3, "cannot read a\\x{control.hex(2)}b")
+}
+
+test "output that nobody reads is an error" with scenarios {
+  scenarios.run(main, autostart: false, () => {
+    process = start_command(each("", "--plan 0"))
+    process.close_output()
+    process.type_text("cores 1\njob a 0 1 5 3")
+    process.close_input()
+    expect process.wait_for_exit(1s) == 3
+    expect process.stderr() == "error: cannot write output\n"
+  })
 }
 
 test "the whole input is checked, even for a plan" with scenarios {

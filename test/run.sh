@@ -22,6 +22,40 @@ check 1 '' 'error: missing-cores' < /dev/null
 check 2 '' 'error: usage' small small
 check 3 '' 'error: cannot read absent/file' absent/file
 check 3 '' 'error: cannot read .' .
+check 3 '' 'error: cannot read a\x0ab\x09c\x1b' "$(printf 'a\nb\tc\033')"
+
+# Standard input that is a folder, is closed, or is only open for writing.
+check 3 '' 'error: cannot read -' < .
+check 3 '' 'error: cannot read -' - <&-
+check 3 '' 'error: cannot read -' --plan 0 0> write-only
+
+# Runs the program on a standard output that fails, and saves how it ended.
+write() {
+  code=0
+  "$PROGRAM" "$@" 2> err || code=$?
+  echo "$code|$(cat err)" > ending
+}
+
+check_ending() {
+  if [ "$(cat ending)" != "$1" ]; then
+    echo "$2: expected '$1', but got '$(cat ending)'"
+    exit 1
+  fi
+}
+
+write small >&-
+check_ending '3|error: cannot write output' 'a closed output'
+if [ -c /dev/full ]; then
+  write small > /dev/full
+  check_ending '3|error: cannot write output' 'a full disk'
+  write small --plan 99 > /dev/full
+  check_ending '0|' 'nothing to write to a full disk'
+fi
+
+# The report is far longer than a pipe holds, so its reader leaves partway through.
+awk 'BEGIN { print "cores 1"; for (i = 0; i < 50000; i++) print "job j" i " 0 1 1 1" }' > many
+write many | head -n 1 > /dev/null
+check_ending '3|error: cannot write output' 'a reader that has gone'
 
 # Every limit at once, so that the totals are as large as they get.
 awk 'BEGIN {
