@@ -68,6 +68,14 @@ pub spec fn is_same_or_earlier(after: Span?, before: Span?, now: Int) -> Bool {
     and moved.cores == original.cores
 }
 
+// The seconds that the reservations still have to wait, added up. Every move lowers this, which is
+// why R10 ends.
+pub spec fn total_wait(holds: [Span?], now: Int) -> Int {
+  claim result >= 0
+
+  holds.sum(hold => if hold is some(span) { max(span.start - now, 0) } else { 0 })
+}
+
 pub fn Plan.new(cores: Int, job_count: Size) -> Plan {
   Plan { cores, outages: [], holds: List.filled(job_count, none), timeline: Timeline() }
 }
@@ -100,6 +108,25 @@ pub fn Plan.earliest_fit(self, now: Int, cores: Int, estimate: Int) -> Int {
   @timeline.first_gap(@cores - cores, estimate, now, Int.max_value())
 }
 
+// R10: repeats whole passes until one moves nothing.
+pub fn Plan.compress(edit self, now: Int, queue: [Int]) {
+  claim @cores == old @cores and @outages == old @outages and @holds.size == old @holds.size
+  claim every rank, hold in @holds { is_same_or_earlier(hold, (old @holds)[rank], now) }
+  claim every rank, hold in @holds { queue.has(rank) or hold == (old @holds)[rank] }
+  claim every time: Int {
+    if (old self).is_within_capacity(time) { @is_within_capacity(time) }
+  }
+
+  claim every rank in queue { @is_settled(now, rank) }
+  claim terminates
+
+  loop {
+    decreases total_wait(@holds, now)
+
+    if not @compress_once(now, queue) { return }
+  }
+}
+
 // P2: one pass of R10 over the reservations of the jobs in `queue`. Returns whether any moved.
 pub fn Plan.compress_once(edit self, now: Int, queue: [Int]) -> Bool {
   claim @cores == old @cores and @outages == old @outages and @holds.size == old @holds.size
@@ -109,9 +136,14 @@ pub fn Plan.compress_once(edit self, now: Int, queue: [Int]) -> Bool {
     if (old self).is_within_capacity(time) { @is_within_capacity(time) }
   }
 
-  claim if not result {
-    @holds == old @holds and every rank in queue { @is_settled(now, rank) }
+  claim result == (@holds != old @holds)
+  claim if result {
+    total_wait(@holds, now) < total_wait(old @holds, now)
+  } else {
+    every rank in queue { @is_settled(now, rank) }
   }
+
+  claim terminates
 
   var has_moved = false
   for job in queue {
@@ -132,7 +164,11 @@ fn Plan.move_to_earliest_fit(edit self, now: Int, rank: Int) -> Bool {
   }
 
   claim @is_settled(now, rank)
-  claim result or identical(self, old self)
+  claim if result {
+    total_wait(@holds, now) < total_wait(old @holds, now)
+  } else {
+    identical(self, old self)
+  }
 
   // The job already has its cores from its old start on, so it only needs room before that. This
   // saves lifting a reservation that turns out not to move.

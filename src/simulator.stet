@@ -206,7 +206,7 @@ fn Simulator.compress(edit self, now: Int) {
   if not @has_freed_time { return }
 
   queue = @queue.keys()
-  while @plan.compress_once(now, queue) {}
+  @plan.compress(now, queue)
   @starts = Heap.of(queue.map(rank => (@hold(rank).start, rank)), is_sooner)
   @has_freed_time = false
 }
