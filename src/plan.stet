@@ -49,12 +49,38 @@ pub spec fn Plan.is_within_capacity(self, time: Int) -> Bool {
   held(@holds, time) <= @capacity(time)
 }
 
-// Whether this job fits at no earlier start from `now` on, with all other holds left in place.
-pub spec fn Plan.is_settled(self, now: Int, rank: Int) -> Bool {
-  if not (0 <= rank < @holds.size) { return false }
-  hold = @holds[rank] else return false
+// Whether a hold fits beside `others` at no earlier start from `now` on.
+pub spec fn Plan.has_no_earlier_fit(self, others: [Span?], now: Int, hold: Span) -> Bool {
   every start in now..hold.start {
-    not @fits(@holds.with_item_at(rank, none), start, start + hold.end - hold.start, hold.cores)
+    not @fits(others, start, start + hold.end - hold.start, hold.cores)
+  }
+}
+
+// Whether this job has no earlier fit, with all other holds left in place.
+pub spec fn Plan.is_settled(self, now: Int, rank: Int) -> Bool {
+  0 <= rank < @holds.size
+    and @holds[rank] is some(hold)
+    and @has_no_earlier_fit(@holds.with_item_at(rank, none), now, hold)
+}
+
+// Whether a pass from the holds `before` left this job at the earliest fit that it had in its turn,
+// when the jobs ahead of it had moved and those behind it hadn't.
+pub spec fn Plan.took_turn(self, before: [Span?], now: Int, rank: Int) -> Bool {
+  if not (0 <= rank < @holds.size == before.size) { return false }
+  hold = @holds[rank] else return false
+  others = (@holds[..rank] + before[rank..]).with_item_at(rank, none)
+  @has_no_earlier_fit(others, now, hold)
+    and (before[rank] == hold or @fits_in_new_seconds(others, before[rank], hold))
+}
+
+// Whether a hold that has moved fits at each second that it didn't have before.
+pub spec fn Plan.fits_in_new_seconds(self, others: [Span?], before: Span?, hold: Span) -> Bool {
+  before is some(original) and @fits(others, hold.start, min(hold.end, original.start), hold.cores)
+}
+
+pub spec fn is_in_queue_order(ranks: [Int]) -> Bool {
+  every late in 0..ranks.size {
+    every early in 0..late { ranks[early] < ranks[late] }
   }
 }
 
@@ -143,10 +169,20 @@ pub fn Plan.compress_once(edit self, now: Int, queue: [Int]) -> Bool {
     every rank in queue { @is_settled(now, rank) }
   }
 
+  claim if is_in_queue_order(queue) {
+    every rank in queue { @took_turn(old @holds, now, rank) }
+  }
+
   claim terminates
 
   var has_moved = false
-  for job in queue {
+  for done, job in queue {
+    invariant @cores == old @cores and @outages == old @outages and @holds.size == old @holds.size
+    invariant every rank, hold in @holds { queue[..done].has(rank) or hold == (old @holds)[rank] }
+    invariant if is_in_queue_order(queue) {
+      every rank in queue[..done] { @took_turn(old @holds, now, rank) }
+    }
+
     if @move_to_earliest_fit(now, job) { has_moved = true }
   }
 
