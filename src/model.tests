@@ -1,5 +1,10 @@
-// A model of the spec that steps through every second. It's written from the spec's words, and
-// calls nothing of the program's.
+// A model of the spec. It's written from the spec's words, calls nothing of the program's, and
+// takes none of its shortcuts: it lifts every reservation for every outage, and compresses in every
+// step.
+
+// For times too large to step through, the model can go straight to the next second at which a
+// record, a start or an end is due, and look for a fit only where the load changes.
+pub type Pace = every_second | skipping
 
 pub type Record =
   | job(id: Text, submit: Int, cores: Int, estimate: Int, runtime: Int)
@@ -23,6 +28,7 @@ type Job {
 }
 
 pub type Model {
+  pace: Pace,
   cores: Int,
   records: List<Record>,
   jobs: List<Job>,
@@ -31,7 +37,7 @@ pub type Model {
   lost: Int = 0,
 }
 
-pub fn Model.new(cores: Int, records: [Record]) -> Model {
+pub fn Model.new(pace: Pace, cores: Int, records: [Record]) -> Model {
   var jobs = List<Job>()
   for record in records {
     if record is :job(id, submit, size, estimate, runtime) {
@@ -39,7 +45,7 @@ pub fn Model.new(cores: Int, records: [Record]) -> Model {
     }
   }
 
-  Model { cores, records, jobs }
+  Model { pace, cores, records, jobs }
 }
 
 pub fn Model.is_finished(self) -> Bool { @jobs.all(job => job.state is :done | :timeout) }
@@ -65,10 +71,57 @@ fn Model.fits(self, index: Int, start: Int) -> Bool {
 }
 
 fn Model.reserve(edit self, index: Int) {
-  var start = @now
-  while not @fits(index, start) { start += 1 }
-  @jobs[index].start = start
+  @jobs[index].start = @first_fit(index, @now)
   @jobs[index].has_hold = true
+}
+
+fn Model.first_fit(self, index: Int, earliest: Int) -> Int {
+  if @pace is :skipping { return @first_fit_by_changes(index, earliest) }
+
+  var start = earliest
+  while not @fits(index, start) { start += 1 }
+  start
+}
+
+fn Model.first_fit_by_changes(self, index: Int, earliest: Int) -> Int {
+  var changes = List<(Int, Int)>()  // A time, and the cores that are taken or given back then.
+  for (cores, end) in @known_outages { changes.extend([(0, cores), (end, -cores)]) }
+  for at, other in @jobs {
+    if at != index and other.has_hold {
+      changes.extend([(other.start, other.cores), (other.start + other.estimate, -other.cores)])
+    }
+  }
+
+  changes.sort_by_int(change => change.0)
+  var start = earliest, taken = 0, since = 0
+  for (time, cores) in changes {
+    is_in_the_way = max(since, start) < min(time, start + @jobs[index].estimate)
+    if is_in_the_way and taken + @jobs[index].cores > @cores { start = time }
+    taken += cores
+    since = time
+  }
+
+  start
+}
+
+// The second that the next step is for.
+pub fn Model.next_second(self) -> Int {
+  if @pace is :every_second { return @now + 1 }
+
+  var due = @known_outages.map(((_, end)) => end)
+  for record in @records {
+    due.push(match record {
+      :job(_, time, _, _, _) | :shorten(time, _, _) | :outage(time, _, _) => time
+    })
+  }
+
+  for job in @jobs {
+    if job.has_hold {
+      due.extend([job.start, job.start + min(job.runtime, job.estimate)])
+    }
+  }
+
+  due.filter(time => time > @now).min() else panic("an unfinished job has something due")
 }
 
 fn Model.in_queue_order(self, state: State) -> List<Int> {
@@ -79,7 +132,7 @@ fn Model.in_queue_order(self, state: State) -> List<Int> {
 }
 
 pub fn Model.step(edit self) {
-  @now += 1
+  @now = @next_second()
   @shorten()
   @end()
   has_new_outage = @learn_outages()
@@ -144,7 +197,10 @@ fn Model.repair(edit self) {
   queue = @in_queue_order(:queued)
   lifted = queue.filter(index => @jobs[index].has_hold)
   for index in lifted { @jobs[index].has_hold = false }
-  for index in lifted { @jobs[index].has_hold = @fits(index, @jobs[index].start) }
+  for index in lifted {
+    @jobs[index].has_hold = @first_fit(index, @jobs[index].start) == @jobs[index].start
+  }
+
   for index in queue {
     if not @jobs[index].has_hold {
       @reserve(index)
@@ -192,9 +248,9 @@ pub fn Model.report(self) -> Text {
   text + " utilization={used} lost={@lost}\n"
 }
 
-fn rounded(top: Int, bottom: Int) -> Text {
+fn rounded(top: i128, bottom: i128) -> Text {
   if bottom == 0 { return "0.00" }
-  thousandths = 1000 * top / bottom
+  thousandths = Int(1000 * top / bottom)
   hundredths = thousandths / 10 + Int(thousandths % 10 >= 5)
   "{hundredths / 100}.{hundredths / 10 % 10}{hundredths % 10}"
 }

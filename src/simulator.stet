@@ -28,9 +28,8 @@ pub fn replay(input: Workload) -> Replay {
 // Returns the jobs that are running or queued after the second `time`, in input order.
 pub fn plan_at(input: Workload, time: Int) -> List<Placement> {
   var simulator = Simulator(input)
-  while simulator.next_event() is some(now) and now <= time { simulator.step(now) }
-
-  simulator.ranks.filter_map(rank => simulator.placement(rank))
+  simulator.run_through(time)
+  simulator.placements()
 }
 
 type State = not_submitted | queued | running | ended(Run)
@@ -98,6 +97,10 @@ fn Simulator.next_event(self) -> Int? {
   ]
 
   times.filter_map(time => time).min()
+}
+
+fn Simulator.run_through(edit self, time: Int) {
+  while @next_event() is some(now) and now <= time { @step(now) }
 }
 
 // R5.
@@ -263,6 +266,8 @@ fn Simulator.end_time(self, rank: Int) -> Int {
 fn Simulator.hold(self, rank: Int) -> Span {
   @plan.holds[rank] else panic("a running or reserved job has a hold")
 }
+
+fn Simulator.placements(self) -> List<Placement> { @ranks.filter_map(rank => @placement(rank)) }
 
 fn Simulator.placement(self, rank: Int) -> Placement? {
   hold = try @plan.holds[rank]

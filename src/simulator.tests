@@ -1,5 +1,5 @@
 import random
-import ./model { Model, Record }
+import ./model { Model, Pace, Record }
 import ./report
 
 // Each job's promised start, start and end.
@@ -54,39 +54,97 @@ test "a job that ends as an outage begins isn't killed, and one that was due is 
   expect result.lost == 0
 }
 
-// A small workload. The seed also picks how crowded it is, and how long its jobs and outages are.
-fn random_workload(seed: u64) -> (Workload, Model) {
+// A workload as the program reads it, and as the model does.
+type Sample { cores: Int, text: Text, records: List<Record> = [], job_count: Int = 0 }
+
+fn Sample.new(cores: Int) -> Sample { Sample { cores, text: "cores {cores}\n" } }
+
+fn Sample.input(self) -> Workload { workload.parse(@text) }
+fn Sample.model(self, pace: Pace) -> Model { Model(pace, @cores, @records) }
+
+fn Sample.add_job(edit self, submit: Int, cores: Int, estimate: Int, runtime: Int) {
+  @text.add("job j{@job_count} {submit} {cores} {estimate} {runtime}\n")
+  @records.push(:job("j{@job_count}", submit, cores, estimate, runtime))
+  @job_count += 1
+}
+
+fn Sample.add_shortening(edit self, time: Int, job: Int, estimate: Int) {
+  @text.add("shorten {time} j{job} {estimate}\n")
+  @records.push(:shorten(time, "j{job}", estimate))
+}
+
+fn Sample.add_outage(edit self, time: Int, cores: Int, duration: Int) {
+  @text.add("fail {time} {cores} {duration}\n")
+  @records.push(:outage(time, cores, duration))
+}
+
+// The seed also picks how crowded it is, and how long its jobs and outages are.
+fn small_workload(seed: u64) -> Sample {
   var rng = random.new(seed)
   cores = 1 + rng.below(8)
   period = 1 + rng.below(30)
   longest = 1 + rng.below(15)
-  var text = "cores {cores}\n", records = List<Record>(), job_count = 0
+  var sample = Sample(cores)
   for _ in 0..rng.below(28) {
     kind = rng.below(5)
     time = rng.below(if kind < 2 { period + 2 * longest } else { period })
     size = 1 + rng.below(cores)
     length = 1 + rng.below(longest)
     if kind == 0 {
-      text.add("fail {time} {size} {length}\n")
-      records.push(:outage(time, size, length))
-    } else if kind == 1 and job_count > 0 {
-      id = "j{rng.below(job_count)}"
-      text.add("shorten {time} {id} {length}\n")
-      records.push(:shorten(time, id, length))
+      sample.add_outage(time, size, length)
+    } else if kind == 1 and sample.job_count > 0 {
+      sample.add_shortening(time, rng.below(sample.job_count), length)
     } else {
-      runtime = 1 + rng.below(longest)
-      text.add("job j{job_count} {time} {size} {length} {runtime}\n")
-      records.push(:job("j{job_count}", time, size, length, runtime))
-      job_count += 1
+      sample.add_job(time, size, length, 1 + rng.below(longest))
     }
   }
 
-  (workload.parse(text), Model(cores, records))
+  sample
+}
+
+// A number from 1 to `limit`. It's often at or next to a tenth of the limit times a whole number,
+// so that even large numbers tie, or miss by one.
+fn draw(edit rng: random.Rng, limit: Int) -> Int {
+  if rng.below(4) == 0 { return 1 + rng.below(limit) }
+  (rng.below(11) * limit / 10 + [0, 0, 0, -1, 1][rng.below(5)]).clamp(1, limit)
+}
+
+// Jobs that arrive faster than they can run, with numbers up to the spec's limits. The outages and
+// shortenings go on while the queue drains. The seed picks whether the times start at 0, cross 2^31
+// or end at the limit.
+fn large_workload(seed: u64, job_count: Int) -> Sample {
+  var rng = random.new(seed)
+  cores = [10, 1000, 1_000_000][rng.below(3)]
+  longest = [1000, 10_000_000][rng.below(2)]
+  arrivals = longest * (1 + job_count / 40)
+  period = longest * (1 + job_count / 4)
+  first = [0, (1 << 31) - arrivals, 4_000_000_000 - period][Int(seed % 3)]
+
+  var sample = Sample(cores)
+  for _ in 0..job_count {
+    submit = first + draw(edit rng, arrivals)
+    estimate = draw(edit rng, longest)
+    runtime = if rng.below(2) == 0 { estimate } else { draw(edit rng, longest) }
+    sample.add_job(submit, draw(edit rng, cores), estimate, runtime)
+  }
+
+  for _ in 0..=job_count / 4 {
+    time = first + draw(edit rng, period)
+    sample.add_outage(time, draw(edit rng, cores), draw(edit rng, longest))
+    sample.add_shortening(
+      first + draw(edit rng, period),
+      rng.below(job_count),
+      draw(edit rng, longest),
+    )
+  }
+
+  sample
 }
 
 test "P6: both outputs match a model that steps through every second" (seed: u64) {
-  (input, fresh) = random_workload(seed)
-  var expected = fresh
+  sample = small_workload(seed)
+  input = sample.input()
+  var expected = sample.model(:every_second)
   while not expected.is_finished() {
     expected.step()
     expect report.plan_text(plan_at(input, expected.now)) == expected.plan()
@@ -95,10 +153,47 @@ test "P6: both outputs match a model that steps through every second" (seed: u64
   expect report.replay_text(replay(input), input.cores) == expected.report()
 }
 
+test "the model gives the same answers when it skips" (seed: u64) {
+  sample = small_workload(seed)
+  var stepping = sample.model(:every_second), skipping = sample.model(:skipping)
+  while not stepping.is_finished() {
+    stepping.step()
+    if skipping.next_second() == stepping.now { skipping.step() }
+    expect skipping.plan() == stepping.plan()
+  }
+
+  expect skipping.report() == stepping.report()
+}
+
+// Compares the plan after each of the model's steps, and then the report. Returns the most jobs
+// that were queued at once.
+fn compare_with_model(sample: Sample) -> Int {
+  input = sample.input()
+  var simulator = Simulator(input), expected = sample.model(:skipping), longest_queue = 0
+  while not expected.is_finished() {
+    expected.step()
+    simulator.run_through(expected.now)
+    expect report.plan_text(simulator.placements()) == expected.plan()
+    longest_queue = max(longest_queue, simulator.queue.size())
+  }
+
+  expect report.replay_text(replay(input), input.cores) == expected.report()
+  longest_queue
+}
+
+test "outages and shortenings at large times match the model" (seed: u64) {
+  _ = compare_with_model(large_workload(seed, 1 + Int(seed % 25)))
+}
+
+test "a long queue matches the model" {
+  set_time_limit(120s)
+  expect compare_with_model(large_workload(u64(each(0..3)), 300)) >= 200
+}
+
 test "P4: a job that was never displaced starts between its submission and its promise" (
   seed: u64,
 ) {
-  (input, _) = random_workload(seed)
+  input = each(small_workload(seed), large_workload(seed, 60)).input()
   for outcome in replay(input).outcomes {
     if outcome.displaced == 0 {
       expect outcome.job.submit <= outcome.run.start <= outcome.promised
@@ -107,7 +202,7 @@ test "P4: a job that was never displaced starts between its submission and its p
 }
 
 test "P5: every job ends, and running jobs never use more than the capacity" (seed: u64) {
-  (input, _) = random_workload(seed)
+  input = small_workload(seed).input()
   var simulator = Simulator(input), now = 0
   while simulator.next_event() is some(next) {
     expect next >= now
