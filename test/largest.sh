@@ -1,0 +1,102 @@
+#!/bin/sh
+# Runs the built program, $PROGRAM, on the largest inputs. Every line of its output is compared with
+# one that is worked out from the rules.
+set -eu
+
+# check ARGUMENT... < EXPECTED_OUTPUT
+check() {
+  cat > expected
+  code=0
+  "$PROGRAM" "$@" > out 2> err || code=$?
+  if [ "$code" != 0 ] || [ -s err ] || ! cmp -s expected out; then
+    echo "backfill $*: exit code $code"
+    cat err
+    diff expected out | head -n 10
+    exit 1
+  fi
+}
+
+# Runs awk statements that can print the program's lines. Some awks cut %d to 32 bits.
+lines() {
+  awk '
+    function whole(n) { return sprintf("%.0f", n) }
+    function job(id, submit, promised, start, end, displaced, status) {
+      print id " promised=" whole(promised) " start=" whole(start) " end=" whole(end) \
+        " wait=" whole(start - submit) " displaced=" displaced " status=" status
+    }
+    function hold(id, state, start, end) { print id, state, whole(start), whole(end) }
+    BEGIN { '"$1"' }'
+}
+
+# Every limit at once, so that the totals are as large as they get.
+lines '
+  print "cores 1000000"
+  for (i = 0; i < 99999; i++) print "job j" i " 4000000000 1000000 10000000 10000000"
+' > queued
+lines '
+  for (i = 0; i < 99999; i++) { s = 4e9 + i * 1e7; job("j" i, 4e9, s, s, s + 1e7, 0, "done") }
+  print "total jobs=99999 makespan=999990000000 mean_wait=499990000000.00 utilization=100.00 lost=0"
+' | check queued
+lines '
+  for (i = 0; i < 99999; i++) hold("j" i, i ? "queued" : "running", 4e9 + i * 1e7, 4e9 + (i + 1) * 1e7)
+' | check queued --plan 4000000000
+
+# All the jobs run at once, are killed at 10, start again at 15, and end early one by one.
+lines '
+  print "cores 1000000\nfail 10 1000000 5"
+  for (i = 1; i <= 99998; i++) print "job j" i " 0 10 200000 " i + 10
+' > killed
+lines '
+  for (i = 1; i <= 99998; i++) job("j" i, 0, 0, 15, i + 25, 1, "done")
+  print "total jobs=99998 makespan=100023 mean_wait=15.00 utilization=50.00 lost=9999800"
+' | check killed
+lines 'for (i = 1; i <= 99998; i++) hold("j" i, "queued", 15, 200015)' | check killed --plan 10
+
+# Many outages of a spare core, beside a long queue.
+lines '
+  print "cores 3"
+  for (i = 0; i < 50000; i++) print "job j" i " 0 2 10 10"
+  for (i = 1; i < 50000; i++) print "fail " i * 2 " 1 2"
+' > outages
+lines '
+  for (i = 0; i < 50000; i++) job("j" i, 0, i * 10, i * 10, i * 10 + 10, 0, "done")
+  print "total jobs=50000 makespan=500000 mean_wait=249995.00 utilization=66.67 lost=0"
+' | check outages
+
+# A full queue at the latest times. Halving j0 moves every job up. The outage then kills j1 and
+# displaces j2, which both go to the back, and the rest move up to the outage's end.
+lines '
+  print "cores 1000000"
+  for (i = 0; i < 99997; i++) print "job j" i " 3986000000 1000000 10000000 10000000"
+  print "shorten 3986000001 j0 5000000\nfail 4000000000 1 10000000"
+' > repaired
+lines '
+  t = 3986e6
+  job("j0", t, t, t, t + 5e6, 0, "timeout")
+  for (i = 1; i < 99997; i++) {
+    s = 4010e6 + (i < 3 ? 99993 + i : i - 3) * 1e7
+    job("j" i, t, t + i * 1e7, s, s + 1e7, i < 3, "done")
+  }
+  print "total jobs=99997 makespan=999984000000 mean_wait=499993999860.00 utilization=100.00 lost=9000000000000"
+' | check repaired
+
+# The spec's second example, 33,333 times over, written from the latest time to the earliest.
+lines '
+  print "cores 4"
+  for (i = 33332; i >= 0; i--) {
+    t = i * 120000
+    print "job a" i, whole(t), "4 10 10\njob b" i, whole(t), "2 5 5\nfail", whole(t + 2), "1 3"
+  }
+' > repeated
+lines '
+  for (i = 33332; i >= 0; i--) {
+    t = i * 120000
+    job("a" i, t, t, t + 7, t + 17, 1, "done")
+    job("b" i, t, t + 10, t + 2, t + 7, 0, "done")
+  }
+  print "total jobs=66666 makespan=3999840017 mean_wait=4.50 utilization=0.01 lost=266664"
+' | check repeated
+
+# A line of 20 MB.
+{ printf 'cores 1\njob a '; head -c 20000000 /dev/zero | tr '\0' 0; echo '7 1 2 2'; } > long
+echo 'a running 7 9' | check long --plan 7
