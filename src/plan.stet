@@ -106,6 +106,10 @@ pub fn Plan.new(cores: Int, job_count: Size) -> Plan {
   Plan { cores, outages: [], holds: List.filled(job_count, none), timeline: Timeline() }
 }
 
+pub fn Plan.hold(self, rank: Int) -> Span {
+  @holds[rank] else panic("a running or reserved job has a hold")
+}
+
 pub fn Plan.add_outage(edit self, outage: Span) {
   claim @outages == old @outages + [outage]
 
@@ -208,7 +212,7 @@ fn Plan.move_to_earliest_fit(edit self, now: Int, rank: Int) -> Bool {
 
   // The job already has its cores from its old start on, so it only needs room before that. This
   // saves lifting a reservation that turns out not to move.
-  hold = @holds[rank] else panic("every queued job has a reservation")
+  hold = @hold(rank)
   estimate = hold.end - hold.start
   start = @timeline.first_gap(@cores - hold.cores, estimate, now, hold.start)
   if start == hold.start { return false }
@@ -243,6 +247,11 @@ pub fn Plan.put_back(edit self, lifted: [Reservation]) -> List<Span?> {
   }
 
   claim @holds == with_kept(old @holds, lifted, result)
+  claim @holds.size == old @holds.size
+  claim every rank, hold in @holds {
+    hold == (old @holds)[rank]
+      or any at in 0..lifted.size { lifted[at].rank == rank and result[at] == hold }
+  }
 
   var kept = List<Span?>()
   for done, next in lifted {

@@ -1,5 +1,5 @@
 // Replays a workload by R4 to R13, visiting only the seconds at which something happens.
-import sorted { SortedSet }
+import sorted { SortedMap }
 import ./plan { Plan, Reservation, Span }
 import ./workload { Job, Outage, Shortening, Workload }
 
@@ -59,13 +59,38 @@ type Simulator {
   shortenings: List<Shortening>,  // Those still to come, with the next one last.
   outages: List<Outage>,          // Likewise.
   plan: Plan,
+  now: Int = -1,  // The second of the latest step.
   submitted: Int = 0,  // The jobs below this rank have been submitted.
-  queue: SortedSet<Int> = SortedSet(),  // The ranks of the queued jobs.
+  queue: SortedMap<Int, ()> = SortedMap(),  // The ranks of the queued jobs.
   starts: Heap<Timed> = Heap(),  // When each reservation starts.
-  running: SortedSet<Timed> = SortedSet(),  // When each running job started.
-  ends: SortedSet<Timed> = SortedSet(),  // When each running job will end.
+  running: SortedMap<Timed, ()> = SortedMap(),  // When each running job started.
+  ends: SortedMap<Timed, ()> = SortedMap(),  // When each running job will end.
   has_freed_time: Bool = false,  // Whether any hold gave up time since the last compression.
   lost: Int = 0,
+}
+  claim @plan.holds.size == @jobs.size
+  claim @queue.is_valid() and @running.is_valid() and is_heap(@starts.items(), is_sooner)
+
+  // R2: the plan knows of no outage before it begins.
+  claim every outage in @plan.outages { outage.start <= @now }
+
+  // R3: a hold is for its job's cores and current estimate. It's also listed where the steps look
+  // for it, so no compression, repair or kill overlooks it.
+  claim every rank, hold in @plan.holds {
+    if hold is some(span) {
+      @jobs[rank].is_size_of(span)
+        and if @jobs[rank].state is :running {
+          span.start <= @now and @running.has((span.start, rank))
+        } else {
+          @jobs[rank].state is :queued
+            and @queue.has(rank)
+            and @starts.items().has((span.start, rank))
+        }
+    }
+  }
+
+spec fn Progress.is_size_of(self, hold: Span) -> Bool {
+  hold.cores == @job.cores and hold.end == hold.start + @estimate
 }
 
 fn Simulator.new(input: Workload) -> Simulator {
@@ -90,7 +115,7 @@ fn Simulator.new(input: Workload) -> Simulator {
 fn Simulator.next_event(self) -> Int? {
   times: [Int?; 5] = [
     @shortenings.last()?.time,
-    @ends.first().map(end => end.0),
+    @ends.first().map(end => end.key.0),
     @outages.last()?.time,
     @jobs.get(@submitted)?.job.submit,
     @starts.peek().map(start => start.0),
@@ -105,17 +130,20 @@ fn Simulator.run_through(edit self, time: Int) {
 
 // R5.
 fn Simulator.step(edit self, now: Int) {
-  @shorten_jobs(now)
-  @end_jobs(now)
-  if @begin_outages(now) is some(horizon) { @repair(now, horizon) }
-  @compress(now)
-  @submit_jobs(now)
-  @start_jobs(now)
+  require now > @now
+
+  @now = now
+  @shorten_jobs()
+  @end_jobs()
+  if @begin_outages() is some(horizon) { @repair(horizon) }
+  @compress()
+  @submit_jobs()
+  @start_jobs()
 }
 
 // R6.
-fn Simulator.shorten_jobs(edit self, now: Int) {
-  while @shortenings.last() is some(shortening) and shortening.time == now {
+fn Simulator.shorten_jobs(edit self) {
+  while @shortenings.last() is some(shortening) and shortening.time == @now {
     @shorten(@ranks[shortening.job_index], shortening.estimate)
     @shortenings.pop()
   }
@@ -124,32 +152,32 @@ fn Simulator.shorten_jobs(edit self, now: Int) {
 // A running job's end may move into the past, and R7 then ends it in this same second.
 fn Simulator.shorten(edit self, rank: Int, estimate: Int) {
   if estimate >= @jobs[rank].estimate { return }
+  is_running = @jobs[rank].state is :running
+  if is_running { _ = @ends.remove((@end_time(rank), rank)) }
   @jobs[rank].estimate = estimate
 
   hold = @plan.holds[rank] else return
-  is_running = @jobs[rank].state is :running
-  if is_running { _ = @ends.remove((@end_time(rank), rank)) }
   @plan.set_hold(rank, Span { ..hold, end: hold.start + estimate })
-  if is_running { _ = @ends.add((@end_time(rank), rank)) }
+  if is_running { _ = @ends.put((@end_time(rank), rank), ()) }
   @has_freed_time = true
 }
 
 // R7.
-fn Simulator.end_jobs(edit self, now: Int) {
-  while @ends.first() is some((time, rank)) and time <= now {
-    start = @stop(rank, now)
-    status: Status = if now - start >= @jobs[rank].job.runtime { :done } else { :timeout }
-    @jobs[rank].state = :ended(Run { start, end: now, status })
+fn Simulator.end_jobs(edit self) {
+  while @ends.first()?.key is some((time, rank)) and time <= @now {
+    start = @stop(rank)
+    status: Status = if @now - start >= @jobs[rank].job.runtime { :done } else { :timeout }
+    @jobs[rank].state = :ended(Run { start, end: @now, status })
   }
 }
 
 // Adds this second's outages to the plan. Returns a time from which the holds are still within
 // capacity, or none if the outages only took cores that were spare.
-fn Simulator.begin_outages(edit self, now: Int) -> Int? {
+fn Simulator.begin_outages(edit self) -> Int? {
   var horizon: Int? = none
-  while @outages.last() is some(outage) and outage.time == now {
-    span = Span { start: now, end: now + outage.duration, cores: outage.cores }
-    if not @plan.has_room_for(span) { horizon = max(horizon else now, span.end) }
+  while @outages.last() is some(outage) and outage.time == @now {
+    span = Span { start: @now, end: @now + outage.duration, cores: outage.cores }
+    if not @plan.has_room_for(span) { horizon = max(horizon else @now, span.end) }
     @plan.add_outage(span)
     @outages.pop()
   }
@@ -159,44 +187,73 @@ fn Simulator.begin_outages(edit self, now: Int) -> Int? {
 
 // R8 and R9. Everything fits from `horizon` on, so a reservation that starts there would be put
 // back, and can't be what keeps another out. It's left in place.
-fn Simulator.repair(edit self, now: Int, horizon: Int) {
+fn Simulator.repair(edit self, horizon: Int) {
   lifted = @lift_reservations_before(horizon)
-  var displaced = @kill_excess(now)
-  for at, kept in @plan.put_back(lifted) {
-    rank = lifted[at].rank
-    if kept is some(hold) {
-      @starts.push((hold.start, rank), is_sooner)
-    } else {
-      displaced.push(rank)
-    }
-  }
-
-  for rank in displaced.sorted() {
-    _ = @reserve(rank, now)
+  killed = @kill_excess()
+  dropped = @put_back(lifted)
+  for rank in (killed + dropped).sorted() {
+    _ = @reserve(rank)
     @jobs[rank].displaced += 1
     @has_freed_time = true
   }
 }
 
+// Returns the ranks of the reservations that no longer fit.
+fn Simulator.put_back(edit self, lifted: [Reservation]) -> List<Int> {
+  proved require every reservation in lifted { @is_lifted(reservation) }
+
+  var dropped = List<Int>()
+  kept = @plan.put_back(lifted)
+  for at, reservation in lifted {
+    invariant is_heap(@starts.items(), is_sooner)
+    invariant every start in (old @starts).items() { @starts.items().has(start) }
+    invariant every done in 0..at {
+      if kept[done] is some(hold) { @starts.items().has((hold.start, lifted[done].rank)) }
+    }
+
+    if kept[at] is some(hold) {
+      @starts.push((hold.start, reservation.rank), is_sooner)
+    } else {
+      dropped.push(reservation.rank)
+    }
+  }
+
+  dropped
+}
+
+// Whether this was the reservation of a queued job that now has none.
+spec fn Simulator.is_lifted(self, reservation: Reservation) -> Bool {
+  rank = reservation.rank
+  0 <= rank < @jobs.size == @plan.holds.size
+    and @plan.holds[rank] is none
+    and @jobs[rank].state is :queued
+    and @jobs[rank].is_size_of(reservation.hold)
+    and @queue.has(rank)
+}
+
 // Returns them in queue order.
 fn Simulator.lift_reservations_before(edit self, horizon: Int) -> List<Reservation> {
+  claim every reservation in result { @is_lifted(reservation) }
+
   var lifted = List<Reservation>()
-  while @starts.peek() is some((start, rank)) and start < horizon {
+  while @next_reservation() is some(next) and next.hold.start < horizon {
+    invariant every reservation in lifted { @is_lifted(reservation) }
+
     @starts.pop(is_sooner)
-    lifted.push(Reservation { rank, hold: @hold(rank) })
-    @plan.set_hold(rank, none)
+    @plan.set_hold(next.rank, none)
+    lifted.push(next)
   }
 
   lifted.sorted_by(reservation => reservation.rank)
 }
 
-// Returns the ranks of the jobs that it killed. The reservations for `now` have to be lifted first,
-// so that only running jobs count toward the load.
-fn Simulator.kill_excess(edit self, now: Int) -> List<Int> {
+// Returns the ranks of the jobs that it killed. The reservations for this second have to be lifted
+// first, so that only running jobs count toward the load.
+fn Simulator.kill_excess(edit self) -> List<Int> {
   var killed = List<Int>()
-  while @plan.is_overloaded(now) and @running.last() is some((_, rank)) {
-    start = @stop(rank, now)
-    @lost += @jobs[rank].job.cores * (now - start)
+  while @plan.is_overloaded(@now) and @running.last()?.key is some((_, rank)) {
+    start = @stop(rank)
+    @lost += @jobs[rank].job.cores * (@now - start)
     killed.push(rank)
   }
 
@@ -205,66 +262,75 @@ fn Simulator.kill_excess(edit self, now: Int) -> List<Int> {
 
 // R10. Each reservation was at its earliest fit when it was last placed or checked, and only freed
 // time can give it an earlier one.
-fn Simulator.compress(edit self, now: Int) {
+fn Simulator.compress(edit self) {
   if not @has_freed_time { return }
 
   queue = @queue.keys()
-  @plan.compress(now, queue)
-  @starts = Heap.of(queue.map(rank => (@hold(rank).start, rank)), is_sooner)
+  @plan.compress(@now, queue)
+  @starts = Heap.of(queue.map(rank => (@plan.hold(rank).start, rank)), is_sooner)
   @has_freed_time = false
 }
 
 // R11.
-fn Simulator.submit_jobs(edit self, now: Int) {
-  while @submitted < @jobs.size and @jobs[@submitted].job.submit == now {
+fn Simulator.submit_jobs(edit self) {
+  while @submitted < @jobs.size and @jobs[@submitted].job.submit == @now {
     rank = @submitted
     @submitted += 1
-    promised = @reserve(rank, now)
+    promised = @reserve(rank)
     @jobs[rank].promised = promised
   }
 }
 
 // R12.
-fn Simulator.start_jobs(edit self, now: Int) {
-  while @starts.peek() is some((time, rank)) and time == now {
+fn Simulator.start_jobs(edit self) {
+  while @next_reservation() is some(next) and next.hold.start == @now {
+    rank = next.rank
     @starts.pop(is_sooner)
     _ = @queue.remove(rank)
     @jobs[rank].state = :running
-    _ = @running.add((now, rank))
-    _ = @ends.add((@end_time(rank), rank))
+    _ = @running.put((@now, rank), ())
+    _ = @ends.put((@end_time(rank), rank), ())
   }
 }
 
 // Queues a job that has no hold at its earliest fit, and returns that start.
-fn Simulator.reserve(edit self, rank: Int, now: Int) -> Int {
+fn Simulator.reserve(edit self, rank: Int) -> Int {
+  require 0 <= rank < @plan.holds.size, @plan.holds[rank] is none
+
   cores = @jobs[rank].job.cores
   estimate = @jobs[rank].estimate
-  start = @plan.earliest_fit(now, cores, estimate)
+  start = @plan.earliest_fit(@now, cores, estimate)
   @plan.set_hold(rank, Span { start, end: start + estimate, cores })
   @starts.push((start, rank), is_sooner)
-  _ = @queue.add(rank)
+  _ = @queue.put(rank, ())
   @jobs[rank].state = :queued
   start
 }
 
 // Takes a running job off the machine, and returns when it had started.
-fn Simulator.stop(edit self, rank: Int, now: Int) -> Int {
-  hold = @hold(rank)
-  _ = @running.remove((hold.start, rank))
+fn Simulator.stop(edit self, rank: Int) -> Int {
+  require 0 <= rank < @jobs.size, @jobs[rank].state is :running
+
+  hold = @plan.hold(rank)
   _ = @ends.remove((@end_time(rank), rank))
+  _ = @running.remove((hold.start, rank))
   @plan.set_hold(rank, none)
-  if now < hold.end { @has_freed_time = true }
+  if @now < hold.end { @has_freed_time = true }
   hold.start
 }
 
 // When a running job reaches its runtime or its current estimate.
 fn Simulator.end_time(self, rank: Int) -> Int {
-  hold = @hold(rank)
+  hold = @plan.hold(rank)
   min(hold.start + @jobs[rank].job.runtime, hold.end)
 }
 
-fn Simulator.hold(self, rank: Int) -> Span {
-  @plan.holds[rank] else panic("a running or reserved job has a hold")
+// The reservation that starts first.
+fn Simulator.next_reservation(self) -> Reservation? {
+  (start, rank) = try @starts.peek()
+  hold = @plan.hold(rank)
+  if @jobs[rank].state is not :queued or hold.start != start { panic("`starts` is up to date") }
+  Reservation { rank, hold }
 }
 
 fn Simulator.placements(self) -> List<Placement> { @ranks.filter_map(rank => @placement(rank)) }
