@@ -49,6 +49,12 @@ pub spec fn Plan.is_within_capacity(self, time: Int) -> Bool {
   held(@holds, time) <= @capacity(time)
 }
 
+pub spec fn Plan.is_within_capacity_from(self, start: Int) -> Bool {
+  every time: Int {
+    if time >= start { @is_within_capacity(time) }
+  }
+}
+
 // Whether a hold fits beside `others` at no earlier start from `now` on.
 pub spec fn Plan.has_no_earlier_fit(self, others: [Span?], now: Int, hold: Span) -> Bool {
   every start in now..hold.start {
@@ -61,6 +67,11 @@ pub spec fn Plan.is_settled(self, now: Int, rank: Int) -> Bool {
   0 <= rank < @holds.size
     and @holds[rank] is some(hold)
     and @has_no_earlier_fit(@holds.with_item_at(rank, none), now, hold)
+}
+
+// Whether no job has an earlier fit, so that a pass of R10 would move nothing.
+pub spec fn Plan.is_compressed(self, now: Int) -> Bool {
+  every rank, hold in @holds { hold is none or @is_settled(now, rank) }
 }
 
 // Whether a pass from the holds `before` left this job at the earliest fit that it had in its turn,
@@ -140,6 +151,7 @@ pub fn Plan.earliest_fit(self, now: Int, cores: Int, estimate: Int) -> Int {
 
 // R10: repeats whole passes until one moves nothing.
 pub fn Plan.compress(edit self, now: Int, queue: [Int]) {
+  proved require is_in_queue_order(queue)
   claim @cores == old @cores and @outages == old @outages and @holds.size == old @holds.size
   claim every rank, hold in @holds { is_same_or_earlier(hold, (old @holds)[rank], now) }
   claim every rank, hold in @holds { queue.has(rank) or hold == (old @holds)[rank] }
@@ -173,6 +185,7 @@ pub fn Plan.compress_once(edit self, now: Int, queue: [Int]) -> Bool {
     every rank in queue { @is_settled(now, rank) }
   }
 
+  claim if (old self).is_within_capacity_from(now) and (old self).is_compressed(now) { not result }
   claim if is_in_queue_order(queue) {
     every rank in queue { @took_turn(old @holds, now, rank) }
   }
@@ -204,6 +217,10 @@ fn Plan.move_to_earliest_fit(edit self, now: Int, rank: Int) -> Bool {
   }
 
   claim @is_settled(now, rank)
+  claim if (old self).is_within_capacity_from(now) and (old self).is_settled(now, rank) {
+    not result
+  }
+
   claim if result {
     total_wait(@holds, now) < total_wait(old @holds, now)
   } else {
@@ -215,8 +232,15 @@ fn Plan.move_to_earliest_fit(edit self, now: Int, rank: Int) -> Bool {
   hold = @hold(rank)
   estimate = hold.end - hold.start
   start = @timeline.first_gap(@cores - hold.cores, estimate, now, hold.start)
+  spec others = @holds.with_item_at(rank, none)
+  prove every time: Int {
+    held(others, time) == held(@holds, time) - hold.cores_at(time)
+  }
+
+  prove every early in now..start { not @fits(others, early, early + estimate, hold.cores) }
   if start == hold.start { return false }
 
+  prove if @is_within_capacity_from(now) { @fits(others, start, start + estimate, hold.cores) }
   @set_hold(rank, Span { start, end: start + estimate, cores: hold.cores })
   true
 }
@@ -248,6 +272,7 @@ pub fn Plan.put_back(edit self, lifted: [Reservation]) -> List<Span?> {
 
   claim @holds == with_kept(old @holds, lifted, result)
   claim @holds.size == old @holds.size
+  claim every at, kept in result { kept is none or @holds[lifted[at].rank] == kept }
   claim every rank, hold in @holds {
     hold == (old @holds)[rank]
       or any at in 0..lifted.size { lifted[at].rank == rank and result[at] == hold }
@@ -279,4 +304,19 @@ pub spec fn with_kept(holds: [Span?], lifted: [Reservation], kept: [Span?]) -> [
   before = with_kept(holds, lifted, kept[..last])
   rank = lifted[last].rank
   if 0 <= rank < before.size { before.with_item_at(rank, kept[last]) } else { before }
+}
+
+// Only freed time can give a job an earlier fit.
+pub proof fn stays_settled(before: Plan, after: Plan, now: Int) {
+  require after.cores == before.cores, after.holds.size == before.holds.size
+  require every time: Int {
+    if time >= now {
+      failed(after.outages, time) >= failed(before.outages, time)
+        and held(after.holds, time) >= held(before.holds, time)
+    }
+  }
+
+  claim every rank, hold in after.holds {
+    if hold == before.holds[rank] and before.is_settled(now, rank) { after.is_settled(now, rank) }
+  }
 }

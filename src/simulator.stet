@@ -1,6 +1,6 @@
 // Replays a workload by R4 to R13, visiting only the seconds at which something happens.
 import sorted { SortedMap }
-import ./plan { Plan, Reservation, Span }
+import ./plan { Plan, Reservation, Span, stays_settled }
 import ./workload { Job, Outage, Shortening, Workload }
 
 pub type Status = done | timeout
@@ -89,6 +89,9 @@ type Simulator {
     }
   }
 
+// What makes it safe to skip R10 unless time has been freed.
+spec fn Simulator.knows_of_freed_time(self) -> Bool { @has_freed_time or @plan.is_compressed(@now) }
+
 spec fn Progress.is_size_of(self, hold: Span) -> Bool {
   hold.cores == @job.cores and hold.end == hold.start + @estimate
 }
@@ -125,12 +128,16 @@ fn Simulator.next_event(self) -> Int? {
 }
 
 fn Simulator.run_through(edit self, time: Int) {
+  proved require @plan.is_compressed(@now)
+
   while @next_event() is some(now) and now <= time { @step(now) }
 }
 
 // R5.
 fn Simulator.step(edit self, now: Int) {
   require now > @now
+  proved require @plan.is_compressed(@now)
+  claim @plan.is_compressed(@now)
 
   @now = now
   @shorten_jobs()
@@ -143,6 +150,8 @@ fn Simulator.step(edit self, now: Int) {
 
 // R6.
 fn Simulator.shorten_jobs(edit self) {
+  claim if (old self).knows_of_freed_time() { @knows_of_freed_time() }
+
   while @shortenings.last() is some(shortening) and shortening.time == @now {
     @shorten(@ranks[shortening.job_index], shortening.estimate)
     @shortenings.pop()
@@ -151,6 +160,8 @@ fn Simulator.shorten_jobs(edit self) {
 
 // A running job's end may move into the past, and R7 then ends it in this same second.
 fn Simulator.shorten(edit self, rank: Int, estimate: Int) {
+  claim if (old self).knows_of_freed_time() { @knows_of_freed_time() }
+
   if estimate >= @jobs[rank].estimate { return }
   is_running = @jobs[rank].state is :running
   if is_running { _ = @ends.remove((@end_time(rank), rank)) }
@@ -164,6 +175,8 @@ fn Simulator.shorten(edit self, rank: Int, estimate: Int) {
 
 // R7.
 fn Simulator.end_jobs(edit self) {
+  claim if (old self).knows_of_freed_time() { @knows_of_freed_time() }
+
   while @ends.first()?.key is some((time, rank)) and time <= @now {
     start = @stop(rank)
     status: Status = if @now - start >= @jobs[rank].job.runtime { :done } else { :timeout }
@@ -174,11 +187,15 @@ fn Simulator.end_jobs(edit self) {
 // Adds this second's outages to the plan. Returns a time from which the holds are still within
 // capacity, or none if the outages only took cores that were spare.
 fn Simulator.begin_outages(edit self) -> Int? {
+  claim if (old self).knows_of_freed_time() { @knows_of_freed_time() }
+
   var horizon: Int? = none
   while @outages.last() is some(outage) and outage.time == @now {
     span = Span { start: @now, end: @now + outage.duration, cores: outage.cores }
     if not @plan.has_room_for(span) { horizon = max(horizon else @now, span.end) }
+    spec before = @plan
     @plan.add_outage(span)
+    proof stays_settled(before, @plan, @now)
     @outages.pop()
   }
 
@@ -188,9 +205,16 @@ fn Simulator.begin_outages(edit self) -> Int? {
 // R8 and R9. Everything fits from `horizon` on, so a reservation that starts there would be put
 // back, and can't be what keeps another out. It's left in place.
 fn Simulator.repair(edit self, horizon: Int) {
+  claim if (old self).knows_of_freed_time() { @knows_of_freed_time() }
+
   lifted = @lift_reservations_before(horizon)
   killed = @kill_excess()
   dropped = @put_back(lifted)
+  prove if killed.is_empty() and dropped.is_empty() { @plan.holds == old @plan.holds }
+  prove if killed.is_empty() and dropped.is_empty() and (old @plan).is_compressed(@now) {
+    @plan.is_compressed(@now)
+  }
+
   for rank in (killed + dropped).sorted() {
     _ = @reserve(rank)
     @jobs[rank].displaced += 1
@@ -201,10 +225,21 @@ fn Simulator.repair(edit self, horizon: Int) {
 // Returns the ranks of the reservations that no longer fit.
 fn Simulator.put_back(edit self, lifted: [Reservation]) -> List<Int> {
   proved require every reservation in lifted { @is_lifted(reservation) }
+  claim if result.is_empty() {
+    every reservation in lifted { @plan.holds[reservation.rank] == reservation.hold }
+  }
+
+  claim every rank, hold in @plan.holds {
+    hold == (old @plan.holds)[rank] or any reservation in lifted { reservation.rank == rank }
+  }
 
   var dropped = List<Int>()
   kept = @plan.put_back(lifted)
   for at, reservation in lifted {
+    invariant if dropped.is_empty() {
+      every done in 0..at { kept[done] is not none }
+    }
+
     invariant is_heap(@starts.items(), is_sooner)
     invariant every start in (old @starts).items() { @starts.items().has(start) }
     invariant every done in 0..at {
@@ -234,10 +269,22 @@ spec fn Simulator.is_lifted(self, reservation: Reservation) -> Bool {
 // Returns them in queue order.
 fn Simulator.lift_reservations_before(edit self, horizon: Int) -> List<Reservation> {
   claim every reservation in result { @is_lifted(reservation) }
+  claim every reservation in result { (old @plan.holds)[reservation.rank] == reservation.hold }
+  claim every rank, hold in @plan.holds {
+    hold == (old @plan.holds)[rank] or any reservation in result { reservation.rank == rank }
+  }
 
   var lifted = List<Reservation>()
   while @next_reservation() is some(next) and next.hold.start < horizon {
     invariant every reservation in lifted { @is_lifted(reservation) }
+    invariant every reservation in lifted {
+      (old @plan.holds)[reservation.rank] == reservation.hold
+    }
+
+    invariant every rank, hold in @plan.holds {
+      hold == (old @plan.holds)[rank]
+        or (hold is none and any reservation in lifted { reservation.rank == rank })
+    }
 
     @starts.pop(is_sooner)
     @plan.set_hold(next.rank, none)
@@ -250,6 +297,8 @@ fn Simulator.lift_reservations_before(edit self, horizon: Int) -> List<Reservati
 // Returns the ranks of the jobs that it killed. The reservations for this second have to be lifted
 // first, so that only running jobs count toward the load.
 fn Simulator.kill_excess(edit self) -> List<Int> {
+  claim if result.is_empty() { identical(self, old self) }
+
   var killed = List<Int>()
   while @plan.is_overloaded(@now) and @running.last()?.key is some((_, rank)) {
     start = @stop(rank)
@@ -263,6 +312,9 @@ fn Simulator.kill_excess(edit self) -> List<Int> {
 // R10. Each reservation was at its earliest fit when it was last placed or checked, and only freed
 // time can give it an earlier one.
 fn Simulator.compress(edit self) {
+  proved require @knows_of_freed_time()
+  claim @plan.is_compressed(@now)
+
   if not @has_freed_time { return }
 
   queue = @queue.keys()
@@ -273,6 +325,8 @@ fn Simulator.compress(edit self) {
 
 // R11.
 fn Simulator.submit_jobs(edit self) {
+  claim if (old self).plan.is_compressed(@now) { @plan.is_compressed(@now) }
+
   while @submitted < @jobs.size and @jobs[@submitted].job.submit == @now {
     rank = @submitted
     @submitted += 1
@@ -296,11 +350,13 @@ fn Simulator.start_jobs(edit self) {
 // Queues a job that has no hold at its earliest fit, and returns that start.
 fn Simulator.reserve(edit self, rank: Int) -> Int {
   require 0 <= rank < @plan.holds.size, @plan.holds[rank] is none
+  claim if (old self).plan.is_compressed(@now) { @plan.is_compressed(@now) }
 
   cores = @jobs[rank].job.cores
   estimate = @jobs[rank].estimate
   start = @plan.earliest_fit(@now, cores, estimate)
   @plan.set_hold(rank, Span { start, end: start + estimate, cores })
+  proof stays_settled(old @plan, @plan, @now)
   @starts.push((start, rank), is_sooner)
   _ = @queue.put(rank, ())
   @jobs[rank].state = :queued
@@ -310,12 +366,18 @@ fn Simulator.reserve(edit self, rank: Int) -> Int {
 // Takes a running job off the machine, and returns when it had started.
 fn Simulator.stop(edit self, rank: Int) -> Int {
   require 0 <= rank < @jobs.size, @jobs[rank].state is :running
+  claim if (old self).knows_of_freed_time() { @knows_of_freed_time() }
 
   hold = @plan.hold(rank)
   _ = @ends.remove((@end_time(rank), rank))
   _ = @running.remove((hold.start, rank))
   @plan.set_hold(rank, none)
-  if @now < hold.end { @has_freed_time = true }
+  if @now < hold.end {
+    @has_freed_time = true
+  } else {
+    proof stays_settled(old @plan, @plan, @now)
+  }
+
   hold.start
 }
 
