@@ -272,6 +272,10 @@ pub fn Plan.put_back(edit self, lifted: [Reservation]) -> List<Span?> {
 
   claim @holds == with_kept(old @holds, lifted, result)
   claim @holds.size == old @holds.size
+  claim every time: Int {
+    if (old self).is_within_capacity(time) { @is_within_capacity(time) }
+  }
+
   claim every at, kept in result { kept is none or @holds[lifted[at].rank] == kept }
   claim every rank, hold in @holds {
     hold == (old @holds)[rank]
@@ -318,5 +322,39 @@ pub proof fn stays_settled(before: Plan, after: Plan, now: Int) {
 
   claim every rank, hold in after.holds {
     if hold == before.holds[rank] and before.is_settled(now, rank) { after.is_settled(now, rank) }
+  }
+}
+
+// Whether each hold is as it was, or has been taken away.
+pub spec fn is_part_of(after: [Span?], before: [Span?]) -> Bool {
+  after.size == before.size and every rank, hold in after { hold is none or hold == before[rank] }
+}
+
+// Holds that are no larger, job by job, are no larger in all.
+pub proof fn held_at_most(a: [Span?], a_time: Int, b: [Span?], b_time: Int) {
+  require a.size == b.size
+  require every rank in 0..a.size { cores_held(a[rank], a_time) <= cores_held(b[rank], b_time) }
+  claim held(a, a_time) <= held(b, b_time)
+
+  if a.size > 0 {
+    held_at_most(a[..a.size - 1], a_time, b[..b.size - 1], b_time)
+  }
+}
+
+// If all is within capacity now and from `horizon` on, and nothing starts in between, then all is
+// within capacity in between.
+pub proof fn fits_until_horizon(plan: Plan, now: Int, horizon: Int) {
+  require now < horizon
+  require plan.is_within_capacity(now), plan.is_within_capacity_from(horizon)
+  require every outage in plan.outages { outage.start <= now }
+  require every hold in plan.holds {
+    if hold is some(span) { span.start <= now or span.start >= horizon }
+  }
+
+  claim plan.is_within_capacity_from(now)
+
+  prove every time in now..horizon { plan.is_within_capacity(time) } by {
+    held_at_most(plan.holds, time, plan.holds, now)
+    sum_le(plan.outages, outage => outage.cores_at(time), outage => outage.cores_at(now))
   }
 }

@@ -1,6 +1,6 @@
 // Replays a workload by R4 to R13, visiting only the seconds at which something happens.
 import sorted { SortedMap }
-import ./plan { Plan, Reservation, Span, stays_settled }
+import ./plan { Plan, Reservation, Span, fits_until_horizon, is_part_of, stays_settled }
 import ./workload { Job, Outage, Shortening, Workload }
 
 pub type Status = done | timeout
@@ -89,6 +89,9 @@ type Simulator {
     }
   }
 
+// P5: the running and reserved jobs are within capacity, now and at every later second.
+spec fn Simulator.is_within_capacity(self) -> Bool { @plan.is_within_capacity_from(@now) }
+
 // What makes it safe to skip R10 unless time has been freed.
 spec fn Simulator.knows_of_freed_time(self) -> Bool { @has_freed_time or @plan.is_compressed(@now) }
 
@@ -128,7 +131,7 @@ fn Simulator.next_event(self) -> Int? {
 }
 
 fn Simulator.run_through(edit self, time: Int) {
-  proved require @plan.is_compressed(@now)
+  proved require @is_within_capacity() and @plan.is_compressed(@now)
 
   while @next_event() is some(now) and now <= time { @step(now) }
 }
@@ -136,8 +139,8 @@ fn Simulator.run_through(edit self, time: Int) {
 // R5.
 fn Simulator.step(edit self, now: Int) {
   require now > @now
-  proved require @plan.is_compressed(@now)
-  claim @plan.is_compressed(@now)
+  proved require @is_within_capacity() and @plan.is_compressed(@now)
+  claim @is_within_capacity() and @plan.is_compressed(@now)
 
   @now = now
   @shorten_jobs()
@@ -150,6 +153,7 @@ fn Simulator.step(edit self, now: Int) {
 
 // R6.
 fn Simulator.shorten_jobs(edit self) {
+  claim if (old self).is_within_capacity() { @is_within_capacity() }
   claim if (old self).knows_of_freed_time() { @knows_of_freed_time() }
 
   while @shortenings.last() is some(shortening) and shortening.time == @now {
@@ -160,6 +164,7 @@ fn Simulator.shorten_jobs(edit self) {
 
 // A running job's end may move into the past, and R7 then ends it in this same second.
 fn Simulator.shorten(edit self, rank: Int, estimate: Int) {
+  claim if (old self).is_within_capacity() { @is_within_capacity() }
   claim if (old self).knows_of_freed_time() { @knows_of_freed_time() }
 
   if estimate >= @jobs[rank].estimate { return }
@@ -175,6 +180,7 @@ fn Simulator.shorten(edit self, rank: Int, estimate: Int) {
 
 // R7.
 fn Simulator.end_jobs(edit self) {
+  claim if (old self).is_within_capacity() { @is_within_capacity() }
   claim if (old self).knows_of_freed_time() { @knows_of_freed_time() }
 
   while @ends.first()?.key is some((time, rank)) and time <= @now {
@@ -187,10 +193,15 @@ fn Simulator.end_jobs(edit self) {
 // Adds this second's outages to the plan. Returns a time from which the holds are still within
 // capacity, or none if the outages only took cores that were spare.
 fn Simulator.begin_outages(edit self) -> Int? {
+  proved require @is_within_capacity()
+  claim @plan.is_within_capacity_from(result else @now)
+  claim if result is some(horizon) { horizon > @now }
   claim if (old self).knows_of_freed_time() { @knows_of_freed_time() }
 
   var horizon: Int? = none
   while @outages.last() is some(outage) and outage.time == @now {
+    invariant @plan.is_within_capacity_from(horizon else @now)
+
     span = Span { start: @now, end: @now + outage.duration, cores: outage.cores }
     if not @plan.has_room_for(span) { horizon = max(horizon else @now, span.end) }
     spec before = @plan
@@ -205,10 +216,13 @@ fn Simulator.begin_outages(edit self) -> Int? {
 // R8 and R9. Everything fits from `horizon` on, so a reservation that starts there would be put
 // back, and can't be what keeps another out. It's left in place.
 fn Simulator.repair(edit self, horizon: Int) {
+  proved require horizon > @now and @plan.is_within_capacity_from(horizon)
+  claim @is_within_capacity()
   claim if (old self).knows_of_freed_time() { @knows_of_freed_time() }
 
   lifted = @lift_reservations_before(horizon)
   killed = @kill_excess()
+  proof fits_until_horizon(@plan, @now, horizon)
   dropped = @put_back(lifted)
   prove if killed.is_empty() and dropped.is_empty() { @plan.holds == old @plan.holds }
   prove if killed.is_empty() and dropped.is_empty() and (old @plan).is_compressed(@now) {
@@ -225,6 +239,7 @@ fn Simulator.repair(edit self, horizon: Int) {
 // Returns the ranks of the reservations that no longer fit.
 fn Simulator.put_back(edit self, lifted: [Reservation]) -> List<Int> {
   proved require every reservation in lifted { @is_lifted(reservation) }
+  claim if (old self).is_within_capacity() { @is_within_capacity() }
   claim if result.is_empty() {
     every reservation in lifted { @plan.holds[reservation.rank] == reservation.hold }
   }
@@ -269,6 +284,12 @@ spec fn Simulator.is_lifted(self, reservation: Reservation) -> Bool {
 // Returns them in queue order.
 fn Simulator.lift_reservations_before(edit self, horizon: Int) -> List<Reservation> {
   claim every reservation in result { @is_lifted(reservation) }
+  claim is_part_of(@plan.holds, old @plan.holds)
+  claim if (old @plan).is_within_capacity_from(horizon) { @plan.is_within_capacity_from(horizon) }
+  claim every rank, hold in @plan.holds {
+    if hold is some(span) { @jobs[rank].state is :running or span.start >= horizon }
+  }
+
   claim every reservation in result { (old @plan.holds)[reservation.rank] == reservation.hold }
   claim every rank, hold in @plan.holds {
     hold == (old @plan.holds)[rank] or any reservation in result { reservation.rank == rank }
@@ -298,6 +319,13 @@ fn Simulator.lift_reservations_before(edit self, horizon: Int) -> List<Reservati
 // first, so that only running jobs count toward the load.
 fn Simulator.kill_excess(edit self) -> List<Int> {
   claim if result.is_empty() { identical(self, old self) }
+  claim is_part_of(@plan.holds, old @plan.holds)
+  claim every time: Int {
+    if (old @plan).is_within_capacity(time) { @plan.is_within_capacity(time) }
+  }
+
+  claim @plan.is_within_capacity(@now)
+    or every rank, hold in @plan.holds { hold is none or @jobs[rank].state is :queued }
 
   var killed = List<Int>()
   while @plan.is_overloaded(@now) and @running.last()?.key is some((_, rank)) {
@@ -313,6 +341,7 @@ fn Simulator.kill_excess(edit self) -> List<Int> {
 // time can give it an earlier one.
 fn Simulator.compress(edit self) {
   proved require @knows_of_freed_time()
+  claim if (old self).is_within_capacity() { @is_within_capacity() }
   claim @plan.is_compressed(@now)
 
   if not @has_freed_time { return }
@@ -325,6 +354,7 @@ fn Simulator.compress(edit self) {
 
 // R11.
 fn Simulator.submit_jobs(edit self) {
+  claim if (old self).is_within_capacity() { @is_within_capacity() }
   claim if (old self).plan.is_compressed(@now) { @plan.is_compressed(@now) }
 
   while @submitted < @jobs.size and @jobs[@submitted].job.submit == @now {
@@ -350,6 +380,7 @@ fn Simulator.start_jobs(edit self) {
 // Queues a job that has no hold at its earliest fit, and returns that start.
 fn Simulator.reserve(edit self, rank: Int) -> Int {
   require 0 <= rank < @plan.holds.size, @plan.holds[rank] is none
+  claim if (old self).is_within_capacity() { @is_within_capacity() }
   claim if (old self).plan.is_compressed(@now) { @plan.is_compressed(@now) }
 
   cores = @jobs[rank].job.cores
@@ -389,6 +420,8 @@ fn Simulator.end_time(self, rank: Int) -> Int {
 
 // The reservation that starts first.
 fn Simulator.next_reservation(self) -> Reservation? {
+  claim every start in @starts.items() { result is some(next) and next.hold.start <= start.0 }
+
   (start, rank) = try @starts.peek()
   hold = @plan.hold(rank)
   if @jobs[rank].state is not :queued or hold.start != start { panic("`starts` is up to date") }
