@@ -276,6 +276,12 @@ pub fn Plan.put_back(edit self, lifted: [Reservation]) -> List<Span?> {
     if (old self).is_within_capacity(time) { @is_within_capacity(time) }
   }
 
+  claim if is_in_queue_order(lifted.map(reservation => reservation.rank)) {
+    every reservation in lifted {
+      @was_put_back_if_it_fit(old @holds, reservation.rank, reservation.hold)
+    }
+  }
+
   claim every at, kept in result { kept is none or @holds[lifted[at].rank] == kept }
   claim every rank, hold in @holds {
     hold == (old @holds)[rank]
@@ -286,6 +292,17 @@ pub fn Plan.put_back(edit self, lifted: [Reservation]) -> List<Span?> {
   for done, next in lifted {
     invariant @cores == old @cores and @outages == old @outages and kept.size == done
     invariant every time: Int { held(@holds, time) == held(old @holds + kept, time) }
+    invariant @holds.size == old @holds.size
+    invariant every rank, hold in @holds {
+      hold == (old @holds)[rank]
+        or any at in 0..done { lifted[at].rank == rank and kept[at] == hold }
+    }
+
+    invariant if is_in_queue_order(lifted.map(reservation => reservation.rank)) {
+      every at in 0..done {
+        @was_put_back_if_it_fit(old @holds, lifted[at].rank, lifted[at].hold)
+      }
+    }
 
     if @holds[next.rank] is not none { panic("a lifted job has no hold") }
     hold: Span? = if @has_room_for(next.hold) { next.hold } else { none }
@@ -299,6 +316,17 @@ pub fn Plan.put_back(edit self, lifted: [Reservation]) -> List<Span?> {
 // The hold unchanged if it fits beside this plan's holds and those kept before it, or else none.
 pub spec fn Plan.kept_if_it_fits(self, hold: Span, kept_before: [Span?]) -> Span? {
   if @fits(@holds + kept_before, hold.start, hold.end, hold.cores) { hold } else { none }
+}
+
+// Whether this job has its lifted hold back exactly if that fit in its turn, beside the holds
+// `left` in place and those put back for the jobs ahead of it.
+pub spec fn Plan.was_put_back_if_it_fit(self, left: [Span?], rank: Int, hold: Span) -> Bool {
+  if not (0 <= rank < @holds.size == left.size) { return false }
+  if @fits(@holds[..rank] + left[rank..], hold.start, hold.end, hold.cores) {
+    @holds[rank] == hold
+  } else {
+    @holds[rank] is none
+  }
 }
 
 // The holds by rank, once each lifted job has been given its item of `kept`.
@@ -356,5 +384,59 @@ pub proof fn fits_until_horizon(plan: Plan, now: Int, horizon: Int) {
   prove every time in now..horizon { plan.is_within_capacity(time) } by {
     held_at_most(plan.holds, time, plan.holds, now)
     sum_le(plan.outages, outage => outage.cores_at(time), outage => outage.cores_at(now))
+  }
+}
+
+// R9 comes out the same whether it lifts every reservation, which leaves the holds `running`, or
+// only those that start before `horizon`, which leaves the holds `left`.
+pub proof fn late_reservations_can_stay(
+  before: Plan,
+  after: Plan,
+  running: [Span?],
+  left: [Span?],
+  horizon: Int,
+  rank: Int,
+  hold: Span,
+) {
+  require before.is_within_capacity_from(horizon)
+  require after.cores == before.cores, after.outages == before.outages
+  require is_part_of(running, left),
+    is_part_of(left, before.holds),
+    is_part_of(after.holds, before.holds)
+  require every other, kept in left {
+    if kept is some(span) { running[other] == kept or span.start >= horizon }
+  }
+
+  require 0 <= rank < left.size, before.holds[rank] == hold, running[rank] is none
+  require if left[rank] is none {
+    after.was_put_back_if_it_fit(left, rank, hold)
+  } else {
+    after.holds[rank] == hold
+  }
+
+  claim after.was_put_back_if_it_fit(running, rank, hold)
+
+  spec fewer = after.holds[..rank] + running[rank..]
+  spec more = after.holds[..rank] + left[rank..]
+  spec others = before.holds.with_item_at(rank, none)
+  prove every time in hold.start..hold.end {
+    if time >= horizon { hold.cores + held(fewer, time) <= after.capacity(time) }
+  } by {
+    held_at_most(fewer, time, others, time)
+  }
+
+  if left[rank] is none {
+    prove every time in hold.start..hold.end {
+      if time >= horizon { hold.cores + held(more, time) <= after.capacity(time) }
+    } by {
+      held_at_most(more, time, others, time)
+    }
+
+    prove every time in hold.start..hold.end {
+      if time < horizon { held(fewer, time) == held(more, time) }
+    } by {
+      held_at_most(fewer, time, more, time)
+      held_at_most(more, time, fewer, time)
+    }
   }
 }

@@ -1,6 +1,9 @@
 // Replays a workload by R4 to R13, visiting only the seconds at which something happens.
 import sorted { SortedMap }
-import ./plan { Plan, Reservation, Span, fits_until_horizon, is_part_of, stays_settled }
+import ./plan {
+  Plan, Reservation, Span, fits_until_horizon, is_in_queue_order, is_part_of,
+  late_reservations_can_stay, stays_settled,
+}
 import ./workload { Job, Outage, Shortening, Workload }
 
 pub type Status = done | timeout
@@ -213,32 +216,70 @@ fn Simulator.begin_outages(edit self) -> Int? {
   horizon
 }
 
-// R8 and R9. Everything fits from `horizon` on, so a reservation that starts there would be put
-// back, and can't be what keeps another out. It's left in place.
+// R8 and R9.
 fn Simulator.repair(edit self, horizon: Int) {
   proved require horizon > @now and @plan.is_within_capacity_from(horizon)
   claim @is_within_capacity()
   claim if (old self).knows_of_freed_time() { @knows_of_freed_time() }
 
-  lifted = @lift_reservations_before(horizon)
-  killed = @kill_excess()
-  proof fits_until_horizon(@plan, @now, horizon)
-  dropped = @put_back(lifted)
-  prove if killed.is_empty() and dropped.is_empty() { @plan.holds == old @plan.holds }
-  prove if killed.is_empty() and dropped.is_empty() and (old @plan).is_compressed(@now) {
-    @plan.is_compressed(@now)
-  }
-
-  for rank in (killed + dropped).sorted() {
+  displaced = @keep_what_fits(horizon)
+  for rank in displaced.sorted() {
     _ = @reserve(rank)
     @jobs[rank].displaced += 1
     @has_freed_time = true
   }
 }
 
+// Returns the ranks of the jobs that were killed or lost their reservations. Everything fits from
+// `horizon` on, so a reservation that starts there would be put back, and can't be what keeps
+// another out. It's left in place.
+fn Simulator.keep_what_fits(edit self, horizon: Int) -> List<Int> {
+  proved require horizon > @now and @plan.is_within_capacity_from(horizon)
+  claim @is_within_capacity()
+  claim if result.is_empty() and (old self).knows_of_freed_time() { @knows_of_freed_time() }
+
+  // R9, as if every reservation had been lifted.
+  claim every rank, hold in old @plan.holds {
+    if hold is some(span) and @jobs[rank].state is :queued {
+      @plan.was_put_back_if_it_fit(@running_holds(), rank, span)
+    }
+  }
+
+  lifted = @lift_reservations_before(horizon)
+  killed = @kill_excess()
+  proof fits_until_horizon(@plan, @now, horizon)
+  spec left = @plan.holds
+  dropped = @put_back(lifted)
+  prove if killed.is_empty() and dropped.is_empty() { @plan.holds == old @plan.holds }
+  prove is_part_of(@plan.holds, old @plan.holds)
+  prove is_part_of(@running_holds(), left)
+  prove every rank, hold in old @plan.holds {
+    if hold is some(span) and @jobs[rank].state is :queued {
+      @plan.was_put_back_if_it_fit(@running_holds(), rank, span)
+    }
+  } by {
+    if hold is some(span) and @jobs[rank].state is :queued {
+      late_reservations_can_stay(old @plan, @plan, @running_holds(), left, horizon, rank, span)
+    }
+  }
+
+  killed + dropped
+}
+
+// The holds by rank, without the reservations.
+spec fn Simulator.running_holds(self) -> [Span?] {
+  range_list(0, min(@jobs.size, @plan.holds.size))
+    .map(rank => if @jobs[rank].state is :running { @plan.holds[rank] } else { none })
+}
+
 // Returns the ranks of the reservations that no longer fit.
 fn Simulator.put_back(edit self, lifted: [Reservation]) -> List<Int> {
   proved require every reservation in lifted { @is_lifted(reservation) }
+  proved require is_in_queue_order(lifted.map(reservation => reservation.rank))
+  claim every reservation in lifted {
+    @plan.was_put_back_if_it_fit(old @plan.holds, reservation.rank, reservation.hold)
+  }
+
   claim if (old self).is_within_capacity() { @is_within_capacity() }
   claim if result.is_empty() {
     every reservation in lifted { @plan.holds[reservation.rank] == reservation.hold }
@@ -284,6 +325,7 @@ spec fn Simulator.is_lifted(self, reservation: Reservation) -> Bool {
 // Returns them in queue order.
 fn Simulator.lift_reservations_before(edit self, horizon: Int) -> List<Reservation> {
   claim every reservation in result { @is_lifted(reservation) }
+  claim is_in_queue_order(result.map(reservation => reservation.rank))
   claim is_part_of(@plan.holds, old @plan.holds)
   claim if (old @plan).is_within_capacity_from(horizon) { @plan.is_within_capacity_from(horizon) }
   claim every rank, hold in @plan.holds {
@@ -298,6 +340,10 @@ fn Simulator.lift_reservations_before(edit self, horizon: Int) -> List<Reservati
   var lifted = List<Reservation>()
   while @next_reservation() is some(next) and next.hold.start < horizon {
     invariant every reservation in lifted { @is_lifted(reservation) }
+    invariant every late in 0..lifted.size {
+      every early in 0..late { lifted[early].rank != lifted[late].rank }
+    }
+
     invariant every reservation in lifted {
       (old @plan.holds)[reservation.rank] == reservation.hold
     }
@@ -319,6 +365,10 @@ fn Simulator.lift_reservations_before(edit self, horizon: Int) -> List<Reservati
 // first, so that only running jobs count toward the load.
 fn Simulator.kill_excess(edit self) -> List<Int> {
   claim if result.is_empty() { identical(self, old self) }
+  claim every rank, hold in @plan.holds {
+    hold == (old @plan.holds)[rank] or @jobs[rank].state is :running
+  }
+
   claim is_part_of(@plan.holds, old @plan.holds)
   claim every time: Int {
     if (old @plan).is_within_capacity(time) { @plan.is_within_capacity(time) }
