@@ -19,6 +19,11 @@ pub data Replay { outcomes: List<Outcome>, lost: Int }
 pub data Placement { id: Text, is_running: Bool, hold: Span }
 
 pub fn replay(input: Workload) -> Replay {
+  // P4.
+  claim every outcome in result.outcomes {
+    if outcome.displaced == 0 { outcome.job.submit <= outcome.run.start <= outcome.promised }
+  }
+
   var simulator = Simulator(input)
   while simulator.next_event() is some(now) { simulator.step(now) }
 
@@ -92,11 +97,31 @@ type Simulator {
     }
   }
 
+  // P4, for the jobs that have a hold and those that have ended.
+  claim every rank, hold in @plan.holds {
+    if hold is some(span) { @jobs[rank].may_start_at(span.start, @now) }
+  }
+
+  claim every rank, progress in @jobs {
+    progress.displaced >= 0
+      and (rank < @submitted or progress.promised is none)
+      and if progress.state is :ended(run) { progress.may_start_at(run.start, @now) }
+  }
+
 // P5: the running and reserved jobs are within capacity, now and at every later second.
 spec fn Simulator.is_within_capacity(self) -> Bool { @plan.is_within_capacity_from(@now) }
 
 // What makes it safe to skip R10 unless time has been freed.
 spec fn Simulator.knows_of_freed_time(self) -> Bool { @has_freed_time or @plan.is_compressed(@now) }
+
+// Whether this start keeps the job's promise, if it has one that no outage has excused.
+spec fn Progress.may_start_at(self, start: Int, now: Int) -> Bool {
+  if @displaced == 0 and @promised is some(promised) {
+    @job.submit <= now and @job.submit <= start <= promised
+  } else {
+    true
+  }
+}
 
 spec fn Progress.is_size_of(self, hold: Span) -> Bool {
   hold.cores == @job.cores and hold.end == hold.start + @estimate
@@ -224,8 +249,8 @@ fn Simulator.repair(edit self, horizon: Int) {
 
   displaced = @keep_what_fits(horizon)
   for rank in displaced.sorted() {
-    _ = @reserve(rank)
     @jobs[rank].displaced += 1
+    _ = @reserve(rank)
     @has_freed_time = true
   }
 }
@@ -319,6 +344,7 @@ spec fn Simulator.is_lifted(self, reservation: Reservation) -> Bool {
     and @plan.holds[rank] is none
     and @jobs[rank].state is :queued
     and @jobs[rank].is_size_of(reservation.hold)
+    and @jobs[rank].may_start_at(reservation.hold.start, @now)
     and @queue.has(rank)
 }
 
@@ -430,6 +456,7 @@ fn Simulator.start_jobs(edit self) {
 // Queues a job that has no hold at its earliest fit, and returns that start.
 fn Simulator.reserve(edit self, rank: Int) -> Int {
   require 0 <= rank < @plan.holds.size, @plan.holds[rank] is none
+  proved require @jobs[rank].promised is none or @jobs[rank].displaced > 0
   claim if (old self).is_within_capacity() { @is_within_capacity() }
   claim if (old self).plan.is_compressed(@now) { @plan.is_compressed(@now) }
 
