@@ -37,6 +37,14 @@ fn report_error(exit_code: u8, message: Str) -> u8 {
 }
 
 fn main() -> u8 {
+  // A faulty input gets one error, and no output.
+  claim never uses Stdout except [io.write_stdout]
+  claim never uses Log except [report_error]
+  claim before io.write_stdout(_) { workload.parse returned _ and not report_error called }
+  claim report_error.calls.size == (if result == 0 { 0 } else { 1 })
+  claim if workload.parse failed _ { result == 1 }
+  claim if result == 0 { io.write_stdout returned _ }
+
   options = read_options() else return report_error(2, "usage")
   bytes = io.reader_or_stdin(options.file).read_all() catch _ {
     return report_error(3, "cannot read {options.file_name}")

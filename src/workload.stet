@@ -18,6 +18,13 @@ pub data Workload {
   outages: List<Outage> = [],
 }
 
+// What the simulator needs, beyond the ranges of the types.
+pub spec fn Workload.is_runnable(self) -> Bool {
+  (every job in @jobs { job.cores <= @cores })
+    and (every outage in @outages { outage.cores <= @cores })
+    and every shortening in @shortenings { shortening.job_index < @jobs.size }
+}
+
 pub table Fault | word: Str {
   syntax        | "syntax"
   missing_cores | "missing-cores"
@@ -41,8 +48,15 @@ type Record =
   | outage(time: Int, cores: Int, duration: Int)
 
 type Parser { workload: Workload? = none, index_by_id: Map<Text, Size> = Map(), records: Int = 0 }
+  claim if @workload is some(workload) {
+    workload.is_runnable() and every _, index in @index_by_id { index < workload.jobs.size }
+  } else {
+    @index_by_id.is_empty()
+  }
 
 pub fn parse(input: [u8]) -> Workload {
+  claim if succeeds { result.is_runnable() }
+
   var parser = Parser {}, rest = input, number = 0
   while not rest.is_empty() {
     number += 1
