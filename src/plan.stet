@@ -1,5 +1,7 @@
 // Who holds which cores and when, and the planning decisions that are made from that alone.
 // Nothing here knows a job's runtime or a future record (R2).
+part proofs/plan
+
 import ./timeline { Timeline }
 
 // Some cores for the seconds start..end: a job's hold, or an outage.
@@ -338,105 +340,7 @@ pub spec fn with_kept(holds: [Span?], lifted: [Reservation], kept: [Span?]) -> [
   if 0 <= rank < before.size { before.with_item_at(rank, kept[last]) } else { before }
 }
 
-// Only freed time can give a job an earlier fit.
-pub proof fn stays_settled(before: Plan, after: Plan, now: Int) {
-  require after.cores == before.cores, after.holds.size == before.holds.size
-  require every time: Int {
-    if time >= now {
-      failed(after.outages, time) >= failed(before.outages, time)
-        and held(after.holds, time) >= held(before.holds, time)
-    }
-  }
-
-  claim every rank, hold in after.holds {
-    if hold == before.holds[rank] and before.is_settled(now, rank) { after.is_settled(now, rank) }
-  }
-}
-
 // Whether each hold is as it was, or has been taken away.
 pub spec fn is_part_of(after: [Span?], before: [Span?]) -> Bool {
   after.size == before.size and every rank, hold in after { hold is none or hold == before[rank] }
-}
-
-// Holds that are no larger, job by job, are no larger in all.
-pub proof fn held_at_most(a: [Span?], a_time: Int, b: [Span?], b_time: Int) {
-  require a.size == b.size
-  require every rank in 0..a.size { cores_held(a[rank], a_time) <= cores_held(b[rank], b_time) }
-  claim held(a, a_time) <= held(b, b_time)
-
-  if a.size > 0 {
-    held_at_most(a[..a.size - 1], a_time, b[..b.size - 1], b_time)
-  }
-}
-
-// If all is within capacity now and from `horizon` on, and nothing starts in between, then all is
-// within capacity in between.
-pub proof fn fits_until_horizon(plan: Plan, now: Int, horizon: Int) {
-  require now < horizon
-  require plan.is_within_capacity(now), plan.is_within_capacity_from(horizon)
-  require every outage in plan.outages { outage.start <= now }
-  require every hold in plan.holds {
-    if hold is some(span) { span.start <= now or span.start >= horizon }
-  }
-
-  claim plan.is_within_capacity_from(now)
-
-  prove every time in now..horizon { plan.is_within_capacity(time) } by {
-    held_at_most(plan.holds, time, plan.holds, now)
-    sum_le(plan.outages, outage => outage.cores_at(time), outage => outage.cores_at(now))
-  }
-}
-
-// R9 comes out the same whether it lifts every reservation, which leaves the holds `running`, or
-// only those that start before `horizon`, which leaves the holds `left`.
-pub proof fn late_reservations_can_stay(
-  before: Plan,
-  after: Plan,
-  running: [Span?],
-  left: [Span?],
-  horizon: Int,
-  rank: Int,
-  hold: Span,
-) {
-  require before.is_within_capacity_from(horizon)
-  require after.cores == before.cores, after.outages == before.outages
-  require is_part_of(running, left),
-    is_part_of(left, before.holds),
-    is_part_of(after.holds, before.holds)
-  require every other, kept in left {
-    if kept is some(span) { running[other] == kept or span.start >= horizon }
-  }
-
-  require 0 <= rank < left.size, before.holds[rank] == hold, running[rank] is none
-  require if left[rank] is none {
-    after.was_put_back_if_it_fit(left, rank, hold)
-  } else {
-    after.holds[rank] == hold
-  }
-
-  claim after.was_put_back_if_it_fit(running, rank, hold)
-
-  spec fewer = after.holds[..rank] + running[rank..]
-  spec more = after.holds[..rank] + left[rank..]
-  spec others = before.holds.with_item_at(rank, none)
-  prove every time in hold.start..hold.end {
-    if time >= horizon { hold.cores + held(fewer, time) <= after.capacity(time) }
-  } by {
-    held_at_most(fewer, time, others, time)
-  }
-
-  if left[rank] is none {
-    prove every time in hold.start..hold.end {
-      if time >= horizon { hold.cores + held(more, time) <= after.capacity(time) }
-    } by {
-      held_at_most(more, time, others, time)
-    }
-
-    prove every time in hold.start..hold.end {
-      if time < horizon { held(fewer, time) == held(more, time) }
-    } by {
-      held_at_most(fewer, time, more, time)
-      held_at_most(more, time, fewer, time)
-    }
-  }
 }
