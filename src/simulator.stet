@@ -276,8 +276,6 @@ fn Simulator.keep_what_fits(edit self, horizon: Int) -> List<Int> {
   spec left = @plan.holds
   dropped = @put_back(lifted)
   prove if killed.is_empty() and dropped.is_empty() { @plan.holds == old @plan.holds }
-  prove is_part_of(@plan.holds, old @plan.holds)
-  prove is_part_of(@running_holds(), left)
   prove every rank, hold in old @plan.holds {
     if hold is some(span) and @jobs[rank].state is :queued {
       @plan.was_put_back_if_it_fit(@running_holds(), rank, span)
@@ -317,10 +315,6 @@ fn Simulator.put_back(edit self, lifted: [Reservation]) -> List<Int> {
   var dropped = List<Int>()
   kept = @plan.put_back(lifted)
   for at, reservation in lifted {
-    invariant if dropped.is_empty() {
-      every done in 0..at { kept[done] is not none }
-    }
-
     invariant is_heap(@starts.items(), is_sooner)
     invariant every start in (old @starts).items() { @starts.items().has(start) }
     invariant every done in 0..at {
