@@ -427,6 +427,12 @@ fn Simulator.submit_jobs(edit self) {
   claim if (old self).is_within_capacity() { @is_within_capacity() }
   claim if (old self).plan.is_compressed(@now) { @plan.is_compressed(@now) }
 
+  // With the claims above, a job is promised its earliest fit, so P4 can't be met by a late
+  // promise.
+  claim every rank in old @submitted..@submitted {
+    @plan.holds.get(rank) is some(some(hold)) and @jobs[rank].promised == hold.start
+  }
+
   while @submitted < @jobs.size and @jobs[@submitted].job.submit == @now {
     rank = @submitted
     @submitted += 1
