@@ -19,13 +19,20 @@ pub data Replay { outcomes: List<Outcome>, lost: Int }
 pub data Placement { id: Text, is_running: Bool, hold: Span }
 
 pub fn replay(input: Workload) -> Replay {
+  claim result.outcomes.size == input.jobs.size
+  claim every index, outcome in result.outcomes { outcome.job == input.jobs[index] }
+
   // P4.
   claim every outcome in result.outcomes {
     if outcome.displaced == 0 { outcome.job.submit <= outcome.run.start <= outcome.promised }
   }
 
   var simulator = Simulator(input)
-  while simulator.next_event() is some(now) { simulator.step(now) }
+  while simulator.next_event() is some(now) {
+    invariant simulator.has_jobs(input.jobs)
+
+    simulator.step(now)
+  }
 
   Replay {
     outcomes: simulator.ranks.map(rank => simulator.jobs[rank].outcome()),
@@ -127,12 +134,28 @@ spec fn Progress.is_size_of(self, hold: Span) -> Bool {
   hold.cores == @job.cores and hold.end == hold.start + @estimate
 }
 
+// Whether `ranks` leads from each of these jobs to its progress.
+spec fn Simulator.has_jobs(self, jobs: [Job]) -> Bool {
+  @ranks.size == jobs.size
+    and every index, rank in @ranks { 0 <= rank < @jobs.size and @jobs[rank].job == jobs[index] }
+}
+
 fn Simulator.new(input: Workload) -> Simulator {
+  claim result.has_jobs(input.jobs)
+
   // R4. The sort is stable, so ties stay in input order.
   order =
     List.filled_by(input.jobs.size, index => index).sorted_by(index => input.jobs[index].submit)
   var ranks = List.filled(order.size, 0)
-  for rank, index in order { ranks[index] = rank }
+  prove every index in 0..order.size { order.has(index) }
+  for rank, index in order {
+    invariant ranks.size == order.size
+    invariant every done in order[..rank] {
+      0 <= ranks[done] < order.size and order[ranks[done]] == done
+    }
+
+    ranks[index] = rank
+  }
 
   Simulator {
     jobs: order.map(index => Progress {
@@ -169,6 +192,8 @@ fn Simulator.step(edit self, now: Int) {
   require now > @now
   proved require @is_within_capacity() and @plan.is_compressed(@now)
   claim @is_within_capacity() and @plan.is_compressed(@now)
+  claim @jobs.size == old @jobs.size
+    and every rank, progress in @jobs { progress.job == (old @jobs)[rank].job }
 
   @now = now
   @shorten_jobs()
