@@ -16,27 +16,72 @@ Build it with `stet build`, which writes tmp/main. Its arguments are `[--plan T]
 
 ## What's proved
 
-The three planning functions are in src/plan.stet. Each takes N, the outages and the holds as one
-`Plan`, and searches an index of them (src/timeline.stet) that is proved never to be out of date.
+Each proof is about the calls that return, so none rules out a panic.
+
+### Planning
+
+The planning functions are in src/plan.stet. Each takes N, the outages and the holds as one `Plan`,
+and searches an index of them (src/timeline.stet) that is proved never to be out of date.
 
 - **P1, `earliest_fit`:** the job fits at the start that it's given, which isn't in the past, and at
   no earlier such start.
 - **P2, `compress_once`:** a pass only moves queued jobs, only earlier and never into the past, and
-  puts no second over capacity. If it reports no move, no queued job has an earlier fit.
+  puts no second over capacity. In queue order, each job gets the earliest fit that it has in its
+  turn. The pass reports a move exactly when it made one.
+- **R10, `compress`:** the passes come to an end, and then no queued job has an earlier fit.
 - **P3, `put_back`:** a reservation is kept, unchanged, exactly when it fits beside the plan's holds
   and those kept before it.
+
+### The simulation
+
+These hold for every workload, in src/simulator.stet.
+
+- **The promise:** a job's P is the start that it reserves when it's submitted, and that is its
+  earliest fit.
+- **P4:** a replay has one outcome for each job, in input order. A job with D equal to 0 starts
+  between its SUBMIT and its P. That D only rises for an outage is only tested.
+- **Part of P5:** after every step, the holds are within capacity from then on, and each is for its
+  job's cores and current estimate. That's the capacity that the plan knows of. That it's told N and
+  each outage, and that a job runs only during its hold, is only tested.
+- **Compressing only after time is freed misses nothing:** after every step no reservation has an
+  earlier fit, and a pass over such a plan moves nothing.
+- **Lifting only the reservations before a horizon changes nothing:** a repair keeps exactly those
+  that R9 would keep if it lifted them all. If it skips the repair, every hold still fits.
+
+### Input and output
+
+- A workload that is accepted has no job or outage larger than the machine, and shortens only jobs
+  that it has.
+- Nothing is printed unless the parser has accepted the input, and a rejected input exits 1. A run
+  reports one error if it exits with a failure, and none otherwise. It exits 0 only if its output
+  was written. Which inputs are rejected, and the error's words, are only tested.
 - **R15:** a fraction is rounded to the nearest hundredth, halves up. Adding up the totals and
   printing them is only tested.
 
-The ranges of these functions' arguments, and that no arithmetic overflows, are checked at run time.
+## What's checked at run time
+
+The program panics, and prints no report, if one of these is broken.
+
+- Arguments and indexes are in range, and no arithmetic overflows.
+- Each step is for a later second than the one before.
+- Only a job with no hold reserves, only a running job is stopped, and the reservation that's next
+  to start is a current one.
+- Every job has ended when the events run out.
 
 ## What's only tested
 
-- **P4 to P6,** on small random workloads, with a model that steps through every second. That covers
-  the order of the steps and of a pass, the kills, and the simulator's shortcuts: it compresses only
-  after time is freed, and lifts only the reservations that an outage could break.
-- Parsing, errors, the command line and the output, by examples.
-- Inputs of 100,000 records, by test/run.sh.
+- **P6, and the rest of P5.** That covers which seconds get a step, the order of the steps and of
+  the queue, shortenings, ends, which jobs are killed, the order in which displaced jobs reserve,
+  the totals, and that every job ends. Both outputs are compared with the model in src/model.tests,
+  which takes none of the simulator's shortcuts:
+  - second by second, on random workloads of up to 8 cores and 27 records
+  - event by event, on random workloads of up to 25 jobs, with outages and shortenings, whose times,
+    cores and lengths go up to the spec's limits
+  - event by event, on three such workloads of 300 jobs, with at least 200 queued at once
+- **Inputs of 100,000 records.** test/largest.sh checks every line of output for five of them. They
+  are regular enough to work out by formula, so no irregular queue of over 300 jobs is compared.
+- Parsing, errors and the command line, by examples. test/run.sh tries the built program on input
+  that can't be read, output that can't be written and control characters in a file's name.
 
 ## Speed
 
