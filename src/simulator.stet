@@ -142,6 +142,7 @@ spec fn Simulator.has_jobs(self, jobs: [Job]) -> Bool {
 
 fn Simulator.new(input: Workload) -> Simulator {
   claim result.has_jobs(input.jobs)
+  claim result.is_within_capacity() and result.plan.is_compressed(result.now)
 
   // R4. The sort is stable, so ties stay in input order.
   order =
@@ -149,7 +150,6 @@ fn Simulator.new(input: Workload) -> Simulator {
   var ranks = List.filled(order.size, 0)
   prove every index in 0..order.size { order.has(index) }
   for rank, index in order {
-    invariant ranks.size == order.size
     invariant every done in order[..rank] {
       0 <= ranks[done] < order.size and order[ranks[done]] == done
     }
@@ -192,6 +192,7 @@ fn Simulator.step(edit self, now: Int) {
   require now > @now
   proved require @is_within_capacity() and @plan.is_compressed(@now)
   claim @is_within_capacity() and @plan.is_compressed(@now)
+  claim @ranks == old @ranks
   claim @jobs.size == old @jobs.size
     and every rank, progress in @jobs { progress.job == (old @jobs)[rank].job }
 

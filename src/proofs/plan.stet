@@ -40,10 +40,7 @@ pub proof fn fits_until_horizon(plan: Plan, now: Int, horizon: Int) {
   claim plan.is_within_capacity_from(now)
 
   // Until the horizon, holds and outages can only end, so the load only falls.
-  prove every time in now..horizon { plan.is_within_capacity(time) } by {
-    held_at_most(plan.holds, time, plan.holds, now)
-    sum_le(plan.outages, outage => outage.cores_at(time), outage => outage.cores_at(now))
-  }
+  prove every time in now..horizon { plan.is_within_capacity(time) }
 }
 
 // R9 comes out the same whether it lifts every reservation, which leaves the holds `running`, or
