@@ -37,7 +37,7 @@ and searches an index of them (src/timeline.stet) that is proved never to be out
 These hold for every workload, in src/simulator.stet.
 
 - **The promise:** a job's P is the start that it reserves when it's submitted, and that is its
-  earliest fit.
+  earliest fit. No later step changes it.
 - **P4:** a replay has one outcome for each job, in input order. A job with D equal to 0 starts
   between its SUBMIT and its P. That D only rises for an outage is only tested.
 - **Part of P5:** after every step, the holds are within capacity from then on, and each is for its

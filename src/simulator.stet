@@ -58,6 +58,9 @@ type Progress {
 }
 
 fn Progress.outcome(self) -> Outcome {
+  claim @promised == result.promised and @displaced == result.displaced
+  claim @state == :ended(result.run)
+
   :ended(run) = @state else panic("every job has ended once there are no more events")
   promised = @promised else panic("a job that has ended was submitted")
   Outcome { job: @job, promised, displaced: @displaced, run }
@@ -134,6 +137,13 @@ spec fn Progress.is_size_of(self, hold: Span) -> Bool {
   hold.cores == @job.cores and hold.end == hold.start + @estimate
 }
 
+// Whether the same jobs have been submitted as in `before`, with the same promises.
+spec fn Simulator.has_promises_of(self, before: Simulator) -> Bool {
+  @submitted == before.submitted
+    and @jobs.size == before.jobs.size
+    and every rank, progress in @jobs { progress.promised == before.jobs[rank].promised }
+}
+
 // Whether `ranks` leads from each of these jobs to its progress.
 spec fn Simulator.has_jobs(self, jobs: [Job]) -> Bool {
   @ranks.size == jobs.size
@@ -196,6 +206,16 @@ fn Simulator.step(edit self, now: Int) {
   claim @jobs.size == old @jobs.size
     and every rank, progress in @jobs { progress.job == (old @jobs)[rank].job }
 
+  // R11: P is set in the step that submits a job, to the start of its hold, and never changes.
+  claim @submitted >= old @submitted
+  claim every rank, progress in @jobs {
+    if old @submitted <= rank < @submitted {
+      @plan.holds[rank] is some(hold) and progress.promised == hold.start
+    } else {
+      progress.promised == (old @jobs)[rank].promised
+    }
+  }
+
   @now = now
   @shorten_jobs()
   @end_jobs()
@@ -207,6 +227,7 @@ fn Simulator.step(edit self, now: Int) {
 
 // R6.
 fn Simulator.shorten_jobs(edit self) {
+  claim @has_promises_of(old self)
   claim if (old self).is_within_capacity() { @is_within_capacity() }
   claim if (old self).knows_of_freed_time() { @knows_of_freed_time() }
 
@@ -234,6 +255,7 @@ fn Simulator.shorten(edit self, rank: Int, estimate: Int) {
 
 // R7.
 fn Simulator.end_jobs(edit self) {
+  claim @has_promises_of(old self)
   claim if (old self).is_within_capacity() { @is_within_capacity() }
   claim if (old self).knows_of_freed_time() { @knows_of_freed_time() }
 
@@ -270,6 +292,7 @@ fn Simulator.begin_outages(edit self) -> Int? {
 // R8 and R9.
 fn Simulator.repair(edit self, horizon: Int) {
   proved require horizon > @now and @plan.is_within_capacity_from(horizon)
+  claim @has_promises_of(old self)
   claim @is_within_capacity()
   claim if (old self).knows_of_freed_time() { @knows_of_freed_time() }
 
@@ -453,6 +476,11 @@ fn Simulator.submit_jobs(edit self) {
   claim if (old self).is_within_capacity() { @is_within_capacity() }
   claim if (old self).plan.is_compressed(@now) { @plan.is_compressed(@now) }
 
+  claim @submitted >= old @submitted
+  claim every rank, progress in @jobs {
+    old @submitted <= rank < @submitted or progress.promised == (old @jobs)[rank].promised
+  }
+
   // With the claims above, a job is promised its earliest fit, so P4 can't be met by a late
   // promise.
   claim every rank in old @submitted..@submitted {
@@ -469,6 +497,8 @@ fn Simulator.submit_jobs(edit self) {
 
 // R12.
 fn Simulator.start_jobs(edit self) {
+  claim @has_promises_of(old self)
+
   while @next_reservation() is some(next) and next.hold.start == @now {
     rank = next.rank
     @starts.pop(is_sooner)
