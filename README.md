@@ -39,7 +39,7 @@ These hold for every workload, in src/simulator.stet.
 - **The promise:** a job's P is the start that it reserves when it's submitted, and that is its
   earliest fit. No later step changes it.
 - **P4:** a replay has one outcome for each job, in input order. A job with D equal to 0 starts
-  between its SUBMIT and its P. That D only rises for an outage is only tested.
+  between its SUBMIT and its P. D only rises in a second at which an outage begins.
 - **Part of P5:** after every step, the holds are within capacity from then on, and each is for its
   job's cores and current estimate. That's the capacity that the plan knows of. That it's told N and
   each outage, and that a job runs only during its hold, is only tested.

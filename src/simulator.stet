@@ -27,9 +27,17 @@ pub fn replay(input: Workload) -> Replay {
     if outcome.displaced == 0 { outcome.job.submit <= outcome.run.start <= outcome.promised }
   }
 
+  // So P4 can't be met by calling every job displaced.
+  claim if input.outages.is_empty() {
+    every outcome in result.outcomes { outcome.displaced == 0 }
+  }
+
   var simulator = Simulator(input)
   while simulator.next_event() is some(now) {
     invariant simulator.has_jobs(input.jobs)
+    invariant if input.outages.is_empty() {
+      simulator.outages.is_empty() and every progress in simulator.jobs { progress.displaced == 0 }
+    }
 
     simulator.step(now)
   }
@@ -144,6 +152,12 @@ spec fn Simulator.has_promises_of(self, before: Simulator) -> Bool {
     and every rank, progress in @jobs { progress.promised == before.jobs[rank].promised }
 }
 
+// Whether each job has been displaced as often as in `before`.
+spec fn Simulator.has_displacements_of(self, before: Simulator) -> Bool {
+  @jobs.size == before.jobs.size
+    and every rank, progress in @jobs { progress.displaced == before.jobs[rank].displaced }
+}
+
 // Whether `ranks` leads from each of these jobs to its progress.
 spec fn Simulator.has_jobs(self, jobs: [Job]) -> Bool {
   @ranks.size == jobs.size
@@ -152,6 +166,8 @@ spec fn Simulator.has_jobs(self, jobs: [Job]) -> Bool {
 
 fn Simulator.new(input: Workload) -> Simulator {
   claim result.has_jobs(input.jobs)
+  claim result.outages.size == input.outages.size
+  claim every progress in result.jobs { progress.displaced == 0 }
   claim result.is_within_capacity() and result.plan.is_compressed(result.now)
 
   // R4. The sort is stable, so ties stay in input order.
@@ -216,6 +232,11 @@ fn Simulator.step(edit self, now: Int) {
     }
   }
 
+  // R9: D only rises in a second at which an outage begins.
+  claim if every outage in old @outages { outage.time != now } {
+    @has_displacements_of(old self) and @outages == old @outages
+  }
+
   @now = now
   @shorten_jobs()
   @end_jobs()
@@ -227,7 +248,7 @@ fn Simulator.step(edit self, now: Int) {
 
 // R6.
 fn Simulator.shorten_jobs(edit self) {
-  claim @has_promises_of(old self)
+  claim @has_promises_of(old self) and @has_displacements_of(old self)
   claim if (old self).is_within_capacity() { @is_within_capacity() }
   claim if (old self).knows_of_freed_time() { @knows_of_freed_time() }
 
@@ -255,7 +276,7 @@ fn Simulator.shorten(edit self, rank: Int, estimate: Int) {
 
 // R7.
 fn Simulator.end_jobs(edit self) {
-  claim @has_promises_of(old self)
+  claim @has_promises_of(old self) and @has_displacements_of(old self)
   claim if (old self).is_within_capacity() { @is_within_capacity() }
   claim if (old self).knows_of_freed_time() { @knows_of_freed_time() }
 
@@ -272,6 +293,10 @@ fn Simulator.begin_outages(edit self) -> Int? {
   proved require @is_within_capacity()
   claim @plan.is_within_capacity_from(result else @now)
   claim if result is some(horizon) { horizon > @now }
+  claim if every outage in old @outages { outage.time != @now } {
+    result is none and @outages == old @outages
+  }
+
   claim if (old self).knows_of_freed_time() { @knows_of_freed_time() }
 
   var horizon: Int? = none
@@ -473,6 +498,7 @@ fn Simulator.compress(edit self) {
 
 // R11.
 fn Simulator.submit_jobs(edit self) {
+  claim @has_displacements_of(old self)
   claim if (old self).is_within_capacity() { @is_within_capacity() }
   claim if (old self).plan.is_compressed(@now) { @plan.is_compressed(@now) }
 
@@ -497,7 +523,7 @@ fn Simulator.submit_jobs(edit self) {
 
 // R12.
 fn Simulator.start_jobs(edit self) {
-  claim @has_promises_of(old self)
+  claim @has_promises_of(old self) and @has_displacements_of(old self)
 
   while @next_reservation() is some(next) and next.hold.start == @now {
     rank = next.rank
