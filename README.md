@@ -41,8 +41,8 @@ These hold for every workload, in src/simulator.stet.
 - **P4:** a replay has one outcome for each job, in input order. A job with D equal to 0 starts
   between its SUBMIT and its P. D only rises in a second at which an outage begins.
 - **Part of P5:** after every step, the holds are within capacity from then on, and each is for its
-  job's cores and current estimate. That's the capacity that the plan knows of. That it's told N and
-  each outage, and that a job runs only during its hold, is only tested.
+  job's cores and current estimate. That capacity is the workload's N, less every outage that has
+  begun. That a job runs only during its hold is only tested.
 - **Compressing only after time is freed misses nothing:** after every step no reservation has an
   earlier fit, and a pass over such a plan moves nothing.
 - **Lifting only the reservations before a horizon changes nothing:** a repair keeps exactly those

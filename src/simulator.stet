@@ -1,7 +1,7 @@
 // Replays a workload by R4 to R13, visiting only the seconds at which something happens.
 import sorted { SortedMap }
 import ./plan {
-  Plan, Reservation, Span, fits_until_horizon, is_in_queue_order, is_part_of,
+  Plan, Reservation, Span, failed, fits_until_horizon, is_in_queue_order, is_part_of,
   late_reservations_can_stay, stays_settled,
 }
 import ./workload { Job, Outage, Shortening, Workload }
@@ -38,6 +38,9 @@ pub fn replay(input: Workload) -> Replay {
     invariant if input.outages.is_empty() {
       simulator.outages.is_empty() and every progress in simulator.jobs { progress.displaced == 0 }
     }
+
+    // The capacity that each step keeps within (P5) is the workload's.
+    invariant simulator.has_machine_of(input)
 
     simulator.step(now)
   }
@@ -129,6 +132,28 @@ type Simulator {
 // P5: the running and reserved jobs are within capacity, now and at every later second.
 spec fn Simulator.is_within_capacity(self) -> Bool { @plan.is_within_capacity_from(@now) }
 
+// R2: the capacity is the workload's. The plan has N, and each outage counts once, either in the
+// plan or among those still to come.
+spec fn Simulator.has_machine_of(self, input: Workload) -> Bool {
+  @plan.cores == input.cores
+    and every time: Int { @cores_out(time) == cores_out(input.outages, time) }
+}
+
+spec fn Simulator.cores_out(self, time: Int) -> Int {
+  failed(@plan.outages, time) + cores_out(@outages, time)
+}
+
+spec fn cores_out(outages: [Outage], time: Int) -> Int {
+  outages.sum(outage => if 0 <= time - outage.time < outage.duration { outage.cores } else { 0 })
+}
+
+// Whether the plan has every outage that has begun, and the rest are in the order that they begin.
+spec fn Simulator.knows_of_begun_outages(self) -> Bool {
+  (every outage in @outages { outage.time > @now }) and every late in 0..@outages.size {
+    every early in 0..late { @outages[early].time >= @outages[late].time }
+  }
+}
+
 // What makes it safe to skip R10 unless time has been freed.
 spec fn Simulator.knows_of_freed_time(self) -> Bool { @has_freed_time or @plan.is_compressed(@now) }
 
@@ -166,6 +191,7 @@ spec fn Simulator.has_jobs(self, jobs: [Job]) -> Bool {
 
 fn Simulator.new(input: Workload) -> Simulator {
   claim result.has_jobs(input.jobs)
+  claim result.has_machine_of(input) and result.knows_of_begun_outages()
   claim result.outages.size == input.outages.size
   claim every progress in result.jobs { progress.displaced == 0 }
   claim result.is_within_capacity() and result.plan.is_compressed(result.now)
@@ -208,7 +234,7 @@ fn Simulator.next_event(self) -> Int? {
 }
 
 fn Simulator.run_through(edit self, time: Int) {
-  proved require @is_within_capacity() and @plan.is_compressed(@now)
+  proved require @is_within_capacity() and @plan.is_compressed(@now) and @knows_of_begun_outages()
 
   while @next_event() is some(now) and now <= time { @step(now) }
 }
@@ -217,7 +243,10 @@ fn Simulator.run_through(edit self, time: Int) {
 fn Simulator.step(edit self, now: Int) {
   require now > @now
   proved require @is_within_capacity() and @plan.is_compressed(@now)
+  proved require @knows_of_begun_outages() and every outage in @outages { outage.time >= now }
   claim @is_within_capacity() and @plan.is_compressed(@now)
+  claim @knows_of_begun_outages() and @plan.cores == old @plan.cores
+  claim every time: Int { @cores_out(time) == (old self).cores_out(time) }
   claim @ranks == old @ranks
   claim @jobs.size == old @jobs.size
     and every rank, progress in @jobs { progress.job == (old @jobs)[rank].job }
@@ -293,6 +322,9 @@ fn Simulator.begin_outages(edit self) -> Int? {
   proved require @is_within_capacity()
   claim @plan.is_within_capacity_from(result else @now)
   claim if result is some(horizon) { horizon > @now }
+  claim every time: Int { @cores_out(time) == (old self).cores_out(time) }
+  claim @outages.size <= old @outages.size and @outages == (old @outages)[..@outages.size]
+  claim @outages.last()?.time != @now
   claim if every outage in old @outages { outage.time != @now } {
     result is none and @outages == old @outages
   }
