@@ -80,8 +80,9 @@ The program panics, and prints no report, if one of these is broken.
   - event by event, on three such workloads of 300 jobs, with at least 200 queued at once
 - **Inputs of 100,000 records.** test/largest.sh checks every line of output for five of them. They
   are regular enough to work out by formula, so no irregular queue of over 300 jobs is compared.
-- Parsing, errors and the command line, by examples. test/run.sh tries the built program on input
-  that can't be read, output that can't be written and control characters in a file's name.
+- **Reading the input.** Random workloads are written in random layouts, and have to read back the
+  same. Errors and the command line are tested by examples. test/run.sh tries the built program on
+  input that can't be read, output that can't be written and control characters in a file's name.
 
 ## Speed
 

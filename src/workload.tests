@@ -1,3 +1,5 @@
+import random
+
 fn verdict(input: [u8]) -> Text {
   _ = parse(input) catch e { return e.message() }
   "ok"
@@ -16,6 +18,48 @@ test "blanks, comments, line ends and leading zeros" {
     shortenings: [Shortening { time: 0, job_index: 0, estimate: 1 }],
     outages: [Outage { time: 4_000_000_000, cores: 1, duration: 10_000_000 }],
   }
+}
+
+// Writes a record in one of the layouts that the spec allows.
+fn write_line(edit rng: random.Rng, fields: [Text]) -> Text {
+  var line: Text = ["", " ", "\t", "\n", " # job a 0 1 1 1\r\n"][rng.below(5)]
+  for at, field in fields {
+    if at > 0 { line.add([" ", "\t", " \t  "][rng.below(3)]) }
+    line.add(field)
+  }
+
+  line + ["", "\t ", "#", " # fail 0 1 1 #"][rng.below(4)] + ["\n", "\r\n"][rng.below(2)]
+}
+
+test "a workload reads back as it was written, in any layout" (
+  seed: u64,
+  cores: Cores,
+  records: List<(Time, Cores, Seconds, Seconds)>,
+) {
+  var rng = random.new(seed), expected = Workload { cores }
+  zeros = "0".repeat(rng.below(30))
+  var text = write_line(edit rng, ["cores", "{zeros}{cores}"])
+  for (time, size, length, runtime) in records {
+    share = min(size, cores)
+    job_count = expected.jobs.size
+    kind = rng.below(3)
+    if kind == 0 {
+      expected.outages.push(Outage { time, cores: share, duration: length })
+      text.add(write_line(edit rng, ["fail", "{zeros}{time}", "{share}", "{length}"]))
+    } else if kind == 1 and job_count > 0 {
+      job_index = rng.below(job_count)
+      id = expected.jobs[job_index].id
+      expected.shortenings.push(Shortening { time, job_index, estimate: length })
+      text.add(write_line(edit rng, ["shorten", "{time}", id, "{zeros}{length}"]))
+    } else {
+      // Some IDs differ only in case or in leading zeros, and some look like numbers.
+      id = ["", "0", "job", "Job", "-", "._"][job_count % 6] + "{job_count / 6}"
+      expected.jobs.push(Job { id, submit: time, cores: share, estimate: length, runtime })
+      text.add(write_line(edit rng, ["job", id, "{time}", "{share}", "{length}", "{runtime}"]))
+    }
+  }
+
+  expect parse(each(text, text.trim_end())) == expected
 }
 
 test "syntax" {
