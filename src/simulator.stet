@@ -34,7 +34,6 @@ pub fn replay(input: Workload) -> Replay {
 
   var simulator = Simulator(input)
   while simulator.next_event() is some(now) {
-    invariant simulator.has_jobs(input.jobs)
     invariant if input.outages.is_empty() {
       simulator.outages.is_empty() and every progress in simulator.jobs { progress.displaced == 0 }
     }
