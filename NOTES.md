@@ -1,6 +1,7 @@
 # Notes
 
 ## Open questions about the spec
+- How long may a long queue take? The spec limits neither the queue nor the time. Here 10,000 mixed jobs that are queued at once and end early take about 8 minutes, and README.md has more timings. Remembering the earliest gap for each size and estimate could make that about ten times faster, but only where many jobs are alike, and the time would still grow with the square of the queue.
 - Is a byte outside ASCII a fault inside a comment? Here it isn't, since everything from `#` on is ignored. Anywhere else it's `syntax`, and so is a byte-order mark.
 - Is an ID of over 64 characters `syntax` or `range`? Here it's `syntax`, since its length is part of an ID's form and isn't under Limits.
 - Does `cores` count toward the 100,000 records? Here it does.

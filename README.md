@@ -86,16 +86,24 @@ The program panics, and prints no report, if one of these is broken.
 
 ## Speed
 
-The time depends on how long the queue gets, since R10 may move every queued job, many times over,
-whenever one job ends early.
+The time can grow with the square of the queue's length, or faster. Whenever a job ends early, is
+shortened or is displaced, each pass of R10 searches for an earlier fit for every queued job. In a
+mixed queue, few of those searches find one.
 
 | Workload | Time |
 |-|-|
 | 100,000 mixed records, on a machine that is 80% busy | 0.4 s |
+| 100,000 mixed jobs that end early, at 100% of what the machine can run | 20 s |
+| The same, at 110% | 130 s |
+| 3,000 of those jobs, queued almost at once | 8 s |
+| 10,000 of them | 470 s |
 | 100,000 jobs running at once | 0.4 s |
 | 100,000 equal jobs queued at once, none ending early | 0.1 s |
 | The same, with random sizes | 20 to 45 s |
 | 25,000 equal jobs queued at once, all ending early | 45 s |
+| 100,000 jobs of one size queued at once, 250 running at a time, all ending early | 540 s |
 | 1,000 jobs of random sizes queued at once, all ending early | 2.5 s |
 | 3,000 of those | 160 s |
 | 100,000 mixed records that arrive faster than the machine can run them | over 400 s |
+
+The whole input is held in memory, and a line needs 16 more bytes for each blank outside a comment.
