@@ -4,7 +4,7 @@ part proofs/plan
 
 import ./timeline { Timeline }
 
-// Some cores for the seconds start..end: a job's hold, or an outage.
+// Some cores for the seconds start..end: a job's hold, an outage or a window.
 pub data Span { start: Int, end: Int, cores: Int } where start < end, cores > 0
 
 // A job is known by its rank, which is its place in queue order.
@@ -13,12 +13,13 @@ pub data Reservation { rank: Int, hold: Span }
 pub type Plan {
   pub readonly cores: Int,
   pub readonly outages: List<Span>,
-  pub readonly holds: List<Span?>,  // By rank, for each job that is running or reserved.
+  pub readonly windows: List<Span?>,  // In input order, for each that is booked or has opened.
+  pub readonly holds: List<Span?>,    // By rank, for each job that is running or reserved.
   timeline: Timeline,
 }
-  // The timeline is only an index of the outages and holds, and is never out of date.
+  // The timeline is only an index of the outages, windows and holds, and is never out of date.
   claim every time: Int {
-    @timeline.load(time) == failed(@outages, time) + held(@holds, time)
+    @timeline.load(time) == @out_of_service(time) + held(@holds, time)
   }
 
 pub spec fn Span.cores_at(self, time: Int) -> Int {
@@ -39,8 +40,16 @@ pub spec fn failed(outages: [Span], time: Int) -> Int {
   outages.sum(outage => outage.cores_at(time))
 }
 
+pub spec fn Plan.out_of_service(self, time: Int) -> Int {
+  failed(@outages, time) + held(@windows, time)
+}
+
 // R2.
-pub spec fn Plan.capacity(self, time: Int) -> Int { max(@cores - failed(@outages, time), 0) }
+pub spec fn Plan.capacity(self, time: Int) -> Int { max(@cores - @out_of_service(time), 0) }
+
+pub spec fn Plan.has_capacity_of(self, before: Plan) -> Bool {
+  @cores == before.cores and @outages == before.outages and @windows == before.windows
+}
 
 // R3: whether `cores` more, beside the holds `others`, are within capacity throughout start..end.
 pub spec fn Plan.fits(self, others: [Span?], start: Int, end: Int, cores: Int) -> Bool {
@@ -115,8 +124,14 @@ pub spec fn total_wait(holds: [Span?], now: Int) -> Int {
   holds.sum(hold => if hold is some(span) { max(span.start - now, 0) } else { 0 })
 }
 
-pub fn Plan.new(cores: Int, job_count: Size) -> Plan {
-  Plan { cores, outages: [], holds: List.filled(job_count, none), timeline: Timeline() }
+pub fn Plan.new(cores: Int, job_count: Size, window_count: Size = 0) -> Plan {
+  Plan {
+    cores,
+    outages: [],
+    windows: List.filled(window_count, none),
+    holds: List.filled(job_count, none),
+    timeline: Timeline(),
+  }
 }
 
 pub fn Plan.hold(self, rank: Int) -> Span {
@@ -128,6 +143,16 @@ pub fn Plan.add_outage(edit self, outage: Span) {
 
   @outages.push(outage)
   @timeline.add(outage.start, outage.end, outage.cores)
+}
+
+// Replaces or removes a window's seconds, whether or not the holds still fit.
+pub fn Plan.set_window(edit self, index: Int, window: Span?) {
+  require 0 <= index < @windows.size
+  claim @windows == (old @windows).with_item_at(index, window)
+
+  if @windows[index] is some(span) { @timeline.add(span.start, span.end, -span.cores) }
+  if window is some(span) { @timeline.add(span.start, span.end, span.cores) }
+  @windows[index] = window
 }
 
 // Replaces or removes a job's hold, whether or not the new one fits.
@@ -151,10 +176,27 @@ pub fn Plan.earliest_fit(self, now: Int, cores: Int, estimate: Int) -> Int {
   @timeline.first_gap(@cores - cores, estimate, now, Int.max_value())
 }
 
+// R18: returns the first start, from that of `window` on, at which it leaves room for the holds
+// until `drained`, when the last running job's hold ends. After that it only meets reservations,
+// which don't count, and outages and other windows, which it may overlap.
+pub fn Plan.earliest_booking(self, window: Span, drained: Int) -> Int {
+  require window.cores <= @cores
+  claim window.start <= result <= max(window.start, drained)
+  claim @can_book(window, result, drained)
+  claim every start in window.start..result { not @can_book(window, start, drained) }
+
+  latest = max(window.start, drained)
+  @timeline.first_gap(@cores - window.cores, window.end - window.start, window.start, latest)
+}
+
+pub spec fn Plan.can_book(self, window: Span, start: Int, drained: Int) -> Bool {
+  @fits(@holds, start, min(start + window.end - window.start, drained), window.cores)
+}
+
 // R10: repeats whole passes until one moves nothing.
 pub fn Plan.compress(edit self, now: Int, queue: [Int]) {
   proved require is_in_queue_order(queue)
-  claim @cores == old @cores and @outages == old @outages and @holds.size == old @holds.size
+  claim @has_capacity_of(old self) and @holds.size == old @holds.size
   claim every rank, hold in @holds { is_same_or_earlier(hold, (old @holds)[rank], now) }
   claim every rank, hold in @holds { queue.has(rank) or hold == (old @holds)[rank] }
   claim every time: Int {
@@ -173,7 +215,7 @@ pub fn Plan.compress(edit self, now: Int, queue: [Int]) {
 
 // P2: one pass of R10 over the reservations of the jobs in `queue`. Returns whether any moved.
 pub fn Plan.compress_once(edit self, now: Int, queue: [Int]) -> Bool {
-  claim @cores == old @cores and @outages == old @outages and @holds.size == old @holds.size
+  claim @has_capacity_of(old self) and @holds.size == old @holds.size
   claim every rank, hold in @holds { is_same_or_earlier(hold, (old @holds)[rank], now) }
   claim every rank, hold in @holds { queue.has(rank) or hold == (old @holds)[rank] }
   claim every time: Int {
@@ -196,7 +238,7 @@ pub fn Plan.compress_once(edit self, now: Int, queue: [Int]) -> Bool {
 
   var has_moved = false
   for done, job in queue {
-    invariant @cores == old @cores and @outages == old @outages and @holds.size == old @holds.size
+    invariant @has_capacity_of(old self) and @holds.size == old @holds.size
     invariant every rank, hold in @holds { queue[..done].has(rank) or hold == (old @holds)[rank] }
     invariant if is_in_queue_order(queue) {
       every rank in queue[..done] { @took_turn(old @holds, now, rank) }
@@ -211,7 +253,7 @@ pub fn Plan.compress_once(edit self, now: Int, queue: [Int]) -> Bool {
 // Returns whether the job's reservation moved.
 fn Plan.move_to_earliest_fit(edit self, now: Int, rank: Int) -> Bool {
   require 0 <= rank < @holds.size
-  claim @cores == old @cores and @outages == old @outages and @holds.size == old @holds.size
+  claim @has_capacity_of(old self) and @holds.size == old @holds.size
   claim @holds == (old @holds).with_item_at(rank, @holds[rank])
   claim is_same_or_earlier(@holds[rank], (old @holds)[rank], now)
   claim every time: Int {
@@ -256,9 +298,9 @@ pub fn Plan.has_room_for(self, span: Span) -> Bool {
   @timeline.first_gap(room, span.end - span.start, span.start, span.end) == span.start
 }
 
-// Whether the outages and holds at this second come to more cores than the machine has.
+// Whether the outages, windows and holds at this second come to more cores than the machine has.
 pub fn Plan.is_overloaded(self, time: Int) -> Bool {
-  claim result == (failed(@outages, time) + held(@holds, time) > @cores)
+  claim result == (@out_of_service(time) + held(@holds, time) > @cores)
 
   @timeline.first_gap(@cores, 1, time, time + 1) != time
 }
@@ -266,7 +308,7 @@ pub fn Plan.is_overloaded(self, time: Int) -> Bool {
 // P3: puts back, in order, each lifted reservation that still fits (R9). The result has an item for
 // each of them, which is its hold if it was kept.
 pub fn Plan.put_back(edit self, lifted: [Reservation]) -> List<Span?> {
-  claim @cores == old @cores and @outages == old @outages
+  claim @has_capacity_of(old self)
   claim result.size == lifted.size
   claim every at, reservation in lifted {
     result[at] == (old self).kept_if_it_fits(reservation.hold, result[..at])
@@ -292,7 +334,7 @@ pub fn Plan.put_back(edit self, lifted: [Reservation]) -> List<Span?> {
 
   var kept = List<Span?>()
   for done, next in lifted {
-    invariant @cores == old @cores and @outages == old @outages and kept.size == done
+    invariant @has_capacity_of(old self) and kept.size == done
     invariant every time: Int { held(@holds, time) == held(old @holds + kept, time) }
     invariant @holds.size == old @holds.size
     invariant every rank, hold in @holds {

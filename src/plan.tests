@@ -22,6 +22,27 @@ test "outages add up, even past the machine's size" {
   expect plan.earliest_fit(4, 2, 3) == 9
 }
 
+test "a window lowers capacity over its seconds, until it's taken away" {
+  var plan = Plan(4, 0, 1)
+  plan.set_window(0, span(10, 15, 3))
+  expect plan.earliest_fit(0, 2, 10) == 0
+  expect plan.earliest_fit(0, 2, 11) == 15
+  expect plan.earliest_fit(0, 1, 11) == 0
+  plan.set_window(0, none)
+  expect plan.earliest_fit(0, 4, 11) == 0
+}
+
+test "a window waits for the running jobs, and overlaps anything once they've drained" {
+  var plan = Plan(4, 2, 1)
+  plan.set_hold(0, span(0, 10, 2))
+  plan.set_hold(1, span(10, 20, 4))
+  plan.set_window(0, span(6, 30, 1))
+  expect plan.earliest_booking(span(2, 6, 2), 10) == 2
+  expect plan.earliest_booking(span(2, 7, 2), 10) == 10
+  expect plan.earliest_booking(span(2, 50, 1), 10) == 2
+  expect plan.earliest_booking(span(12, 13, 4), 10) == 12
+}
+
 test "a pass leaves later reservations in place, so the spec's second example takes two" {
   var plan = plan_with(4, [span(15, 25, 4), span(10, 15, 2)])
   plan.add_outage(span(2, 5, 1))
