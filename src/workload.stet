@@ -10,18 +10,23 @@ pub data Job { id: Text, submit: Time, cores: Cores, estimate: Seconds, runtime:
 pub data Shortening { time: Time, job_index: Size, estimate: Seconds }
 pub data Outage { time: Time, cores: Cores, duration: Seconds }
 
+pub data Window { id: Text, time: Time, start: Time, cores: Cores, duration: Seconds }
+  where time <= start
+
 // Each list is in input order.
 pub data Workload {
   cores: Cores,
   jobs: List<Job> = [],
   shortenings: List<Shortening> = [],
   outages: List<Outage> = [],
+  windows: List<Window> = [],
 }
 
 // What the simulator needs, beyond the ranges of the types.
 pub spec fn Workload.is_runnable(self) -> Bool {
   (every job in @jobs { job.cores <= @cores })
     and (every outage in @outages { outage.cores <= @cores })
+    and (every window in @windows { window.cores <= @cores })
     and every shortening in @shortenings { shortening.job_index < @jobs.size }
 }
 
@@ -46,12 +51,23 @@ type Record =
   | job(id: Text, submit: Int, cores: Int, estimate: Int, runtime: Int)
   | shorten(time: Int, id: Text, estimate: Int)
   | outage(time: Int, cores: Int, duration: Int)
+  | window(id: Text, time: Int, start: Int, cores: Int, duration: Int)
 
-type Parser { workload: Workload? = none, index_by_id: Map<Text, Size> = Map(), records: Int = 0 }
+// What an ID names, by its index in the workload.
+type Named = job(Size) | window(Size)
+
+spec fn Workload.has(self, named: Named) -> Bool {
+  match named {
+    :job(index) => index < @jobs.size
+    :window(index) => index < @windows.size
+  }
+}
+
+type Parser { workload: Workload? = none, ids: Map<Text, Named> = Map(), records: Int = 0 }
   claim if @workload is some(workload) {
-    workload.is_runnable() and every _, index in @index_by_id { index < workload.jobs.size }
+    workload.is_runnable() and every _, named in @ids { workload.has(named) }
   } else {
-    @index_by_id.is_empty()
+    @ids.is_empty()
   }
 
 pub fn parse(input: [u8]) -> Workload {
@@ -102,20 +118,34 @@ fn Parser.add_line(edit self, line: [u8]) {
         runtime: to_seconds(runtime),
       }
 
-      if @index_by_id.has(id) { fail Fault.duplicate }
-      @index_by_id[id] = workload.jobs.size
+      if @ids.has(id) { fail Fault.duplicate }
+      @ids[id] = :job(workload.jobs.size)
       workload.jobs.push(job)
     }
     :shorten(time, id, estimate) => workload.shortenings.push(Shortening {
       time: to_time(time),
       estimate: to_seconds(estimate),
-      job_index: @index_by_id.get(id) else fail Fault.unknown_job,
+      job_index: if @ids.get(id) is some(:job(index)) { index } else { fail Fault.unknown_job },
     })
     :outage(time, cores, duration) => workload.outages.push(Outage {
       time: to_time(time),
       cores: workload.to_share(cores),
       duration: to_seconds(duration),
     })
+    :window(id, time, start, cores, duration) => {
+      if start < time { fail Fault.range }
+      window = Window {
+        id,
+        time: to_time(time),
+        start: to_time(start),
+        cores: workload.to_share(cores),
+        duration: to_seconds(duration),
+      }
+
+      if @ids.has(id) { fail Fault.duplicate }
+      @ids[id] = :window(workload.windows.size)
+      workload.windows.push(window)
+    }
   }
 }
 
@@ -140,6 +170,13 @@ fn parse_record(fields: [[u8]]) -> Record? {
       :shorten(try parse_number(time), try parse_id(id), try parse_number(estimate))
     ["fail", time, cores, duration] =>
       :outage(try parse_number(time), try parse_number(cores), try parse_number(duration))
+    ["window", id, time, start, cores, duration] => :window(
+      try parse_id(id),
+      try parse_number(time),
+      try parse_number(start),
+      try parse_number(cores),
+      try parse_number(duration),
+    )
     else => none
   }
 }

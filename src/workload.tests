@@ -42,7 +42,7 @@ test "a workload reads back as it was written, in any layout" (
   for (time, size, length, runtime) in records {
     share = min(size, cores)
     job_count = expected.jobs.size
-    kind = rng.below(3)
+    kind = rng.below(4)
     if kind == 0 {
       expected.outages.push(Outage { time, cores: share, duration: length })
       text.add(write_line(edit rng, ["fail", "{zeros}{time}", "{share}", "{length}"]))
@@ -51,6 +51,12 @@ test "a workload reads back as it was written, in any layout" (
       id = expected.jobs[job_index].id
       expected.shortenings.push(Shortening { time, job_index, estimate: length })
       text.add(write_line(edit rng, ["shorten", "{time}", id, "{zeros}{length}"]))
+    } else if kind == 2 {
+      id = "w{expected.windows.size}"
+      start = Time(min(time + runtime - 1, 4_000_000_000))
+      expected.windows.push(Window { id, time, start, cores: share, duration: length })
+      fields: List<Text> = ["window", id, "{time}", "{zeros}{start}", "{share}", "{length}"]
+      text.add(write_line(edit rng, fields))
     } else {
       // Some IDs differ only in case or in leading zeros, and some look like numbers.
       id = ["", "0", "job", "Job", "-", "._"][job_count % 6] + "{job_count / 6}"
@@ -82,6 +88,10 @@ test "syntax" {
     "fail 0\r1 1",
     "fail 0\u{c}1 1",
     "fail 99999999999999999999999x 1 1",
+    "window m 0 0 1",
+    "window m 0 0 1 1 1",
+    "window m! 0 0 1 1",
+    "window m 0 -1 1 1",
   )
 
   expect third_line(line) == "line 3: syntax"
@@ -105,6 +115,13 @@ test "range" {
     "fail 0 1 0",
     "fail 0 1 10000001",
     "fail 18446744073709551617 1 1",
+    "window m 1 0 1 1",
+    "window m 0 4000000001 1 1",
+    "window m 4000000001 4000000001 1 1",
+    "window m 0 0 0 1",
+    "window m 0 0 5 1",
+    "window m 0 0 1 0",
+    "window m 0 0 1 10000001",
   )
 
   expect third_line(line) == "line 3: range"
@@ -129,11 +146,21 @@ test "IDs" {
   expect third_line("shorten 0 b 1\njob b 0 1 1 1") == "line 3: unknown-job"
 }
 
+test "jobs and windows share one set of IDs" {
+  window = "window m 4000000000 4000000000 4 10000000"
+  expect third_line(window) == "ok"
+  expect third_line("window a 0 0 1 1") == "line 3: duplicate"
+  expect third_line("{window}\n{each(window, "job m 0 1 1 1")}") == "line 4: duplicate"
+  expect third_line("{window}\nshorten 0 m 1") == "line 4: unknown-job"
+}
+
 test "a line with two faults gets the one that the spec lists first" {
   expect verdict("job a x 1 1 1") == "line 1: syntax"
   expect verdict("job a 0 0 1 1") == "line 1: missing-cores"
   expect third_line("job b 0 0 1 x") == "line 3: syntax"
   expect third_line(each("cores 0", "job a 0 1 1 0", "shorten 0 b 0")) == "line 3: range"
+  expect verdict("window m 1 0 1 1") == "line 1: missing-cores"
+  expect third_line("window a 1 0 1 1") == "line 3: range"
 }
 
 test "the record after the 100,000th is out of range" {
