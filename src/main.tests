@@ -76,6 +76,7 @@ test "the whole input is checked, even for a plan" with scenarios {
     ("cores 4\njob a 0 5 10 10\n", "line 2: range"),
     ("cores 4\njob a -1 2 10 10\n", "line 2: syntax"),
     ("cores 4\njob a 0 1 1 1\njob a 9 1 1 1\n", "line 3: duplicate"),
+    ("cores 4\njob m 0 1 5 5\nwindow m 10 9 4 5\n", "line 3: range"),
   )
 
   expect run(each("", "--plan 0"), input) == failure(1, message)
@@ -177,6 +178,86 @@ test "example: of two jobs that started together, the later in the queue is kill
     a promised=0 start=0 end=6 wait=0 displaced=0 status=done
     b promised=0 start=6 end=12 wait=6 displaced=1 status=done
     total jobs=2 makespan=12 mean_wait=3.00 utilization=50.00 lost=2
+    """
+
+  expect run("", input) == success(output)
+}
+
+test "example: the machine drains for a window" with scenarios {
+  input = "cores 4\nwindow m 2 10 4 5\njob a 0 2 8 8\njob b 2 2 9 4\njob c 2 2 8 8\n"
+  output = """
+    a promised=0 start=0 end=8 wait=0 displaced=0 status=done
+    b promised=15 start=15 end=19 wait=13 displaced=0 status=done
+    c promised=2 start=2 end=10 wait=0 displaced=0 status=done
+    m window start=10 end=15 late=0 status=done
+    total jobs=3 makespan=19 mean_wait=4.33 utilization=52.63 lost=0
+    """
+
+  expect run("", input) == success(output)
+}
+
+test "example: a window waits for a running job's estimate, and never moves earlier"
+    with scenarios {
+  input = "cores 4\njob a 0 3 10 6\njob b 0 4 5 5\njob c 0 2 3 3\nwindow m 2 4 2 6\n"
+  output = """
+    a promised=0 start=0 end=6 wait=0 displaced=0 status=done
+    b promised=10 start=16 end=21 wait=16 displaced=1 status=done
+    c promised=15 start=6 end=9 wait=6 displaced=0 status=done
+    m window start=10 end=16 late=6 status=done
+    total jobs=3 makespan=21 mean_wait=7.33 utilization=52.38 lost=0
+    """
+
+  expect run("", input) == success(output)
+}
+
+test "example: a plan has the windows that are booked or open" with scenarios {
+  input = """
+    cores 4
+    window far 9 14 4 5
+    window n 2 6 2 4
+    job a 0 2 12 12
+    window m 1 3 1 10
+    job b 4 2 5 5
+    """
+
+  output = """
+    a running 0 12
+    b queued 13 18
+    n booked 12 16
+    m open 3 13
+    """
+
+  expect run("--plan 5", input) == success(output)
+}
+
+test "example: an outage delays a booked window, and kills beside an open one" with scenarios {
+  input = "cores 4\njob a 0 2 10 10\nwindow m 0 5 2 10\nfail 5 1 3\njob b 10 2 6 6\nfail 12 1 2\n"
+  output = """
+    a promised=0 start=0 end=10 wait=0 displaced=0 status=done
+    b promised=10 start=14 end=20 wait=4 displaced=1 status=done
+    m window start=8 end=18 late=3 status=done
+    total jobs=2 makespan=20 mean_wait=2.00 utilization=40.00 lost=4
+    """
+
+  expect run("", input) == success(output)
+}
+
+test "example: windows and outages overlap" with scenarios {
+  input = """
+    cores 4
+    fail 0 1 50
+    job a 0 3 5 5
+    job b 0 3 5 5
+    window all 5 5 4 10
+    window rack 5 12 2 6
+    """
+
+  output = """
+    a promised=0 start=0 end=5 wait=0 displaced=0 status=done
+    b promised=5 start=18 end=23 wait=18 displaced=1 status=done
+    all window start=5 end=15 late=0 status=done
+    rack window start=12 end=18 late=0 status=done
+    total jobs=2 makespan=23 mean_wait=9.00 utilization=32.61 lost=0
     """
 
   expect run("", input) == success(output)

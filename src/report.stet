@@ -1,4 +1,5 @@
 // The two kinds of output, and the totals of R14.
+import ./maintenance { WindowOutcome }
 import ./simulator { Outcome, Placement, Replay }
 
 pub fn replay_text(replay: Replay, cores: Int) -> Text {
@@ -9,14 +10,20 @@ pub fn replay_text(replay: Replay, cores: Int) -> Text {
     text.add("wait={wait(outcome)} displaced={outcome.displaced} status={run.status.name}\n")
   }
 
+  for outcome in replay.windows { text.add(window_line(outcome)) }
   text + summary(replay, cores)
+}
+
+fn window_line(outcome: WindowOutcome) -> Text {
+  span = outcome.span
+  late = span.start - outcome.window.start
+  "{outcome.window.id} window start={span.start} end={span.end} late={late} status=done\n"
 }
 
 pub fn plan_text(placements: [Placement]) -> Text {
   var text = ""
   for placement in placements {
-    state = if placement.is_running { "running" } else { "queued" }
-    text.add("{placement.id} {state} {placement.hold.start} {placement.hold.end}\n")
+    text.add("{placement.id} {placement.stage.name} {placement.hold.start} {placement.hold.end}\n")
   }
 
   text

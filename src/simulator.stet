@@ -1,5 +1,7 @@
-// Replays a workload by R4 to R13, visiting only the seconds at which something happens.
+// Replays a workload by R4 to R13 and R16 to R19, visiting only the seconds at which something
+// happens.
 import sorted { SortedMap }
+import ./maintenance { Calendar, WindowOutcome }
 import ./plan {
   Plan, Reservation, Span, failed, fits_until_horizon, is_in_queue_order, is_part_of,
   late_reservations_can_stay, stays_settled,
@@ -14,9 +16,11 @@ pub data Run { start: Int, end: Int, status: Status }
 pub data Outcome { job: Job, promised: Int, displaced: Int, run: Run }
 
 // The outcomes are in input order. `lost` is the core-seconds of the runs that were killed.
-pub data Replay { outcomes: List<Outcome>, lost: Int }
+pub data Replay { outcomes: List<Outcome>, windows: List<WindowOutcome>, lost: Int }
 
-pub data Placement { id: Text, is_running: Bool, hold: Span }
+pub type Stage = queued | running | booked | open
+
+pub data Placement { id: Text, stage: Stage, hold: Span }
 
 pub fn replay(input: Workload) -> Replay {
   claim result.outcomes.size == input.jobs.size
@@ -28,13 +32,13 @@ pub fn replay(input: Workload) -> Replay {
   }
 
   // So P4 can't be met by calling every job displaced.
-  claim if input.outages.is_empty() {
+  claim if input.outages.is_empty() and input.windows.is_empty() {
     every outcome in result.outcomes { outcome.displaced == 0 }
   }
 
   var simulator = Simulator(input)
   while simulator.next_event() is some(now) {
-    invariant if input.outages.is_empty() {
+    invariant if input.outages.is_empty() and input.windows.is_empty() {
       simulator.outages.is_empty() and every progress in simulator.jobs { progress.displaced == 0 }
     }
 
@@ -46,15 +50,17 @@ pub fn replay(input: Workload) -> Replay {
 
   Replay {
     outcomes: simulator.ranks.map(rank => simulator.jobs[rank].outcome()),
+    windows: simulator.calendar.outcomes(simulator.plan),
     lost: simulator.lost,
   }
 }
 
-// Returns the jobs that are running or queued after the second `time`, in input order.
+// Returns the jobs that are running or queued after the second `time`, and then the windows that
+// are booked or open, each in input order.
 pub fn plan_at(input: Workload, time: Int) -> List<Placement> {
   var simulator = Simulator(input)
   simulator.run_through(time)
-  simulator.placements()
+  simulator.placements(time)
 }
 
 type State = not_submitted | queued | running | ended(Run)
@@ -86,6 +92,7 @@ type Simulator {
   ranks: List<Int>,               // In input order.
   shortenings: List<Shortening>,  // Those still to come, with the next one last.
   outages: List<Outage>,          // Likewise.
+  calendar: Calendar,
   plan: Plan,
   now: Int = -1,  // The second of the latest step.
   submitted: Int = 0,  // The jobs below this rank have been submitted.
@@ -93,7 +100,8 @@ type Simulator {
   starts: Heap<Timed> = Heap(),  // When each reservation starts.
   running: SortedMap<Timed, ()> = SortedMap(),  // When each running job started.
   ends: SortedMap<Timed, ()> = SortedMap(),  // When each running job will end.
-  has_freed_time: Bool = false,  // Whether any hold gave up time since the last compression.
+  hold_ends: SortedMap<Timed, ()> = SortedMap(),  // When each running job's estimate is up.
+  has_freed_time: Bool = false,  // Whether any time was given up since the last compression.
   lost: Int = 0,
 }
   claim @plan.holds.size == @jobs.size
@@ -216,15 +224,17 @@ fn Simulator.new(input: Workload) -> Simulator {
     ranks,
     shortenings: input.shortenings.sorted_by(shortening => -shortening.time),
     outages: input.outages.sorted_by(outage => -outage.time),
-    plan: Plan(input.cores, order.size),
+    calendar: Calendar(input.windows),
+    plan: Plan(input.cores, order.size, input.windows.size),
   }
 }
 
 fn Simulator.next_event(self) -> Int? {
-  times: [Int?; 5] = [
+  times: [Int?; 6] = [
     @shortenings.last()?.time,
     @ends.first().map(end => end.key.0),
     @outages.last()?.time,
+    @calendar.next_announcement(),
     @jobs.get(@submitted)?.job.submit,
     @starts.peek().map(start => start.0),
   ]
@@ -260,15 +270,18 @@ fn Simulator.step(edit self, now: Int) {
     }
   }
 
-  // R9: D only rises in a second at which an outage begins.
+  // R9: D only rises in a second at which an outage begins or a window is announced.
   claim if every outage in old @outages { outage.time != now } {
-    @has_displacements_of(old self) and @outages == old @outages
+    @outages == old @outages
+      and ((old @calendar).next_announcement() == now or @has_displacements_of(old self))
   }
 
   @now = now
   @shorten_jobs()
   @end_jobs()
-  if @begin_outages() is some(horizon) { @repair(horizon) }
+  outage_end = @begin_outages()
+  announced = @calendar.announce(edit @plan, @now)
+  if outage_end is not none or not announced.is_empty() { @repair(outage_end, announced) }
   @compress()
   @submit_jobs()
   @start_jobs()
@@ -293,12 +306,12 @@ fn Simulator.shorten(edit self, rank: Int, estimate: Int) {
 
   if estimate >= @jobs[rank].estimate { return }
   is_running = @jobs[rank].state is :running
-  if is_running { _ = @ends.remove((@end_time(rank), rank)) }
+  if is_running { @unlist_ends(rank) }
   @jobs[rank].estimate = estimate
 
   hold = @plan.holds[rank] else return
   @plan.set_hold(rank, Span { ..hold, end: hold.start + estimate })
-  if is_running { _ = @ends.put((@end_time(rank), rank), ()) }
+  if is_running { @list_ends(rank) }
   @has_freed_time = true
 }
 
@@ -345,14 +358,19 @@ fn Simulator.begin_outages(edit self) -> Int? {
   horizon
 }
 
-// R8 and R9.
-fn Simulator.repair(edit self, horizon: Int) {
-  proved require horizon > @now and @plan.is_within_capacity_from(horizon)
+// R8, R18 and R9. `outage_end` is the result of `begin_outages`, and the windows in `announced`
+// have yet to be booked.
+fn Simulator.repair(edit self, outage_end: Int?, announced: [Int]) {
+  proved require @plan.is_within_capacity_from(outage_end else @now)
   claim @has_promises_of(old self)
   claim @is_within_capacity()
   claim if (old self).knows_of_freed_time() { @knows_of_freed_time() }
 
-  displaced = @keep_what_fits(horizon)
+  // Without an outage, R18 would book each window where it is, and R8 would kill nothing.
+  has_outage = outage_end is not none
+  windows = if has_outage { @lift_windows() + announced } else { copy announced }
+  horizon = @calendar.latest_end(windows, @drained(), outage_end else @now)
+  displaced = @keep_what_fits(horizon, has_outage, windows)
   for rank in displaced.sorted() {
     @jobs[rank].displaced += 1
     _ = @reserve(rank)
@@ -360,10 +378,25 @@ fn Simulator.repair(edit self, horizon: Int) {
   }
 }
 
+// Returns the booked windows that an outage might delay, which would free their time.
+fn Simulator.lift_windows(edit self) -> List<Int> {
+  lifted = @calendar.lift(edit @plan, @now, @drained())
+  if not lifted.is_empty() { @has_freed_time = true }
+  lifted
+}
+
+// When the last of the running jobs' holds ends.
+fn Simulator.drained(self) -> Int { @hold_ends.last().map(end => end.key.0) else @now }
+
 // Returns the ranks of the jobs that were killed or lost their reservations. Everything fits from
 // `horizon` on, so a reservation that starts there would be put back, and can't be what keeps
 // another out. It's left in place.
-fn Simulator.keep_what_fits(edit self, horizon: Int) -> List<Int> {
+fn Simulator.keep_what_fits(
+  edit self,
+  horizon: Int,
+  has_outage: Bool,
+  windows: [Int],
+) -> List<Int> {
   proved require horizon > @now and @plan.is_within_capacity_from(horizon)
   claim @is_within_capacity()
   claim if result.is_empty() and (old self).knows_of_freed_time() { @knows_of_freed_time() }
@@ -376,8 +409,9 @@ fn Simulator.keep_what_fits(edit self, horizon: Int) -> List<Int> {
   }
 
   lifted = @lift_reservations_before(horizon)
-  killed = @kill_excess()
+  killed = if has_outage { @kill_excess() } else { List<Int>() }
   proof fits_until_horizon(@plan, @now, horizon)
+  @calendar.book(edit @plan, windows, @drained())
   spec left = @plan.holds
   dropped = @put_back(lifted)
   prove if killed.is_empty() and dropped.is_empty() { @plan.holds == old @plan.holds }
@@ -486,8 +520,8 @@ fn Simulator.lift_reservations_before(edit self, horizon: Int) -> List<Reservati
   lifted.sorted_by(reservation => reservation.rank)
 }
 
-// Returns the ranks of the jobs that it killed. The reservations for this second have to be lifted
-// first, so that only running jobs count toward the load.
+// Returns the ranks of the jobs that it killed. The reservations and booked windows for this second
+// have to be lifted first, so that only running jobs, outages and open windows count.
 fn Simulator.kill_excess(edit self) -> List<Int> {
   claim if result.is_empty() { identical(self, old self) }
   claim every rank, hold in @plan.holds {
@@ -562,7 +596,7 @@ fn Simulator.start_jobs(edit self) {
     _ = @queue.remove(rank)
     @jobs[rank].state = :running
     _ = @running.put((@now, rank), ())
-    _ = @ends.put((@end_time(rank), rank), ())
+    @list_ends(rank)
   }
 }
 
@@ -590,7 +624,7 @@ fn Simulator.stop(edit self, rank: Int) -> Int {
   claim if (old self).knows_of_freed_time() { @knows_of_freed_time() }
 
   hold = @plan.hold(rank)
-  _ = @ends.remove((@end_time(rank), rank))
+  @unlist_ends(rank)
   _ = @running.remove((hold.start, rank))
   @plan.set_hold(rank, none)
   if @now < hold.end {
@@ -600,6 +634,16 @@ fn Simulator.stop(edit self, rank: Int) -> Int {
   }
 
   hold.start
+}
+
+fn Simulator.list_ends(edit self, rank: Int) {
+  _ = @ends.put((@end_time(rank), rank), ())
+  _ = @hold_ends.put((@plan.hold(rank).end, rank), ())
+}
+
+fn Simulator.unlist_ends(edit self, rank: Int) {
+  _ = @ends.remove((@end_time(rank), rank))
+  _ = @hold_ends.remove((@plan.hold(rank).end, rank))
 }
 
 // When a running job reaches its runtime or its current estimate.
@@ -618,9 +662,19 @@ fn Simulator.next_reservation(self) -> Reservation? {
   Reservation { rank, hold }
 }
 
-fn Simulator.placements(self) -> List<Placement> { @ranks.filter_map(rank => @placement(rank)) }
+// For a second from that of the latest step until the next event.
+fn Simulator.placements(self, time: Int) -> List<Placement> {
+  windows = @calendar.current(@plan, time).map(((id, hold)) => Placement {
+    id,
+    stage: if hold.start <= time { :open } else { :booked },
+    hold,
+  })
+
+  @ranks.filter_map(rank => @placement(rank)) + windows
+}
 
 fn Simulator.placement(self, rank: Int) -> Placement? {
   hold = try @plan.holds[rank]
-  Placement { id: @jobs[rank].job.id, is_running: @jobs[rank].state is :running, hold }
+  stage: Stage = if @jobs[rank].state is :running { :running } else { :queued }
+  Placement { id: @jobs[rank].job.id, stage, hold }
 }

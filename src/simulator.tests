@@ -28,8 +28,8 @@ test "a plan has the jobs that are submitted and not ended, with their estimates
   input = workload.parse("cores 1\njob a 1 1 5 3\njob b 2 1 4 4")
   expect plan_at(input, 0) == []
   expect plan_at(input, 3) == [
-    Placement { id: "a", is_running: true, hold: Span { start: 1, end: 6, cores: 1 } },
-    Placement { id: "b", is_running: false, hold: Span { start: 6, end: 10, cores: 1 } },
+    Placement { id: "a", stage: :running, hold: Span { start: 1, end: 6, cores: 1 } },
+    Placement { id: "b", stage: :queued, hold: Span { start: 6, end: 10, cores: 1 } },
   ]
   expect plan_at(input, 8) == []
 }
@@ -173,7 +173,7 @@ fn compare_with_model(sample: Sample) -> Int {
   while not expected.is_finished() {
     expected.step()
     simulator.run_through(expected.now)
-    expect report.plan_text(simulator.placements()) == expected.plan()
+    expect report.plan_text(simulator.placements(expected.now)) == expected.plan()
     longest_queue = max(longest_queue, simulator.queue.size)
   }
 
