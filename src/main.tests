@@ -77,6 +77,7 @@ test "the whole input is checked, even for a plan" with scenarios {
     ("cores 4\njob a -1 2 10 10\n", "line 2: syntax"),
     ("cores 4\njob a 0 1 1 1\njob a 9 1 1 1\n", "line 3: duplicate"),
     ("cores 4\njob m 0 1 5 5\nwindow m 10 9 4 5\n", "line 3: range"),
+    ("cores 4\nwindow m 0 9 4 5\njob a 0 1 5 5\nrelease 2 a\n", "line 4: unknown-window"),
   )
 
   expect run(each("", "--plan 0"), input) == failure(1, message)
@@ -258,6 +259,34 @@ test "example: windows and outages overlap" with scenarios {
     all window start=5 end=15 late=0 status=done
     rack window start=12 end=18 late=0 status=done
     total jobs=2 makespan=23 mean_wait=9.00 utilization=32.61 lost=0
+    """
+
+  expect run("", input) == success(output)
+}
+
+test "example: a release cancels a window or ends it early, unless it's done" with scenarios {
+  input = """
+    cores 2
+    window m 0 0 2 20
+    window n 0 22 2 10
+    window o 8 9 1 3
+    window p 40 40 1 2
+    job a 0 2 5 5
+    job b 7 2 15 15
+    release 3 o
+    release 6 m
+    release 22 n
+    release 42 p
+    """
+
+  output = """
+    a promised=32 start=6 end=11 wait=6 displaced=0 status=done
+    b promised=32 start=22 end=37 wait=15 displaced=0 status=done
+    m window start=0 end=6 late=0 status=released
+    n window status=cancelled
+    o window status=cancelled
+    p window start=40 end=42 late=0 status=done
+    total jobs=2 makespan=37 mean_wait=10.50 utilization=54.05 lost=0
     """
 
   expect run("", input) == success(output)

@@ -3,16 +3,21 @@
 // Like an outage, a window stays in the plan once it has begun. Opening and running its course
 // change nothing there, so they need no step, and are worked out from the time.
 import ./plan { Plan, Span }
-import ./workload { Window }
+import ./workload { Release, Window }
 
-// The seconds for which a window was really open.
-pub data WindowOutcome { window: Window, span: Span }
+// `span` is the seconds for which the window was really open, or none if it was cancelled.
+pub data WindowOutcome { window: Window, span: Span? }
 
 // `start` is the window's latest booking, or START until it has had one.
-type Entry { window: Window, start: Int }
+type Entry { window: Window, start: Int, has_had_release: Bool = false }
 
 fn Entry.span(self) -> Span {
   Span { start: @start, end: @start + @window.duration, cores: @window.cores }
+}
+
+fn Entry.outcome(self, span: Span?) -> WindowOutcome {
+  if span is none and not @has_had_release { panic("a window opens unless it's cancelled") }
+  WindowOutcome { window: @window, span }
 }
 
 fn is_sooner(a: (Int, Int), b: (Int, Int)) -> Bool { a < b }
@@ -20,18 +25,38 @@ fn is_sooner(a: (Int, Int), b: (Int, Int)) -> Bool { a < b }
 pub type Calendar {
   entries: List<Entry>,
   unannounced: List<Int>,             // With the next one last.
+  releases: List<Release>,            // Those still to come, likewise.
   starts: Heap<(Int, Int)> = Heap(),  // Each booked window's start and index, and some old ones.
 }
 
-pub fn Calendar.new(windows: [Window]) -> Calendar {
+pub fn Calendar.new(windows: [Window], releases: [Release]) -> Calendar {
   indexes = List.filled_by(windows.size, index => index)
   Calendar {
     entries: windows.map(window => Entry { window, start: window.start }),
     unannounced: indexes.sorted_by(index => (-windows[index].time, -index)),
+    releases: releases.sorted_by(release => -release.time),
   }
 }
 
 pub fn Calendar.next_announcement(self) -> Int? { @entries[try @unannounced.last()].window.time }
+
+pub fn Calendar.next_release(self) -> Int? { @releases.last()?.time }
+
+// R17. Returns whether any time was freed.
+pub fn Calendar.release(edit self, edit plan: Plan, now: Int) -> Bool {
+  var has_freed_time = false
+  while @releases.last() is some(release) and release.time == now {
+    index = release.window_index
+    @releases.pop()
+    @entries[index].has_had_release = true
+    if plan.windows[index] is some(span) and now < span.end {
+      plan.set_window(index, if span.start < now { Span { ..span, end: now } } else { none })
+      has_freed_time = true
+    }
+  }
+
+  has_freed_time
+}
 
 // Books this second's windows for as long as they only take cores that are spare at their START,
 // which needs no repair. Returns the rest, in order.
@@ -39,6 +64,7 @@ pub fn Calendar.announce(edit self, edit plan: Plan, now: Int) -> List<Int> {
   var unbooked = List<Int>()
   while @unannounced.last() is some(index) and @entries[index].window.time == now {
     @unannounced.pop()
+    if @entries[index].has_had_release { continue }
     if unbooked.is_empty() and plan.has_room_for(@entries[index].span()) {
       @place(edit plan, index)
     } else {
@@ -55,7 +81,7 @@ pub fn Calendar.lift(edit self, edit plan: Plan, now: Int, drained: Int) -> List
   var lifted = List<Int>()
   while @starts.peek() is some((start, index)) and start < drained {
     @starts.pop(is_sooner)
-    if start >= now {
+    if start >= now and plan.windows[index] is not none {
       plan.set_window(index, none)
       lifted.push(index)
     }
@@ -92,10 +118,7 @@ fn Calendar.place(edit self, edit plan: Plan, index: Int) {
 
 // In input order, once there are no more events.
 pub fn Calendar.outcomes(self, plan: Plan) -> List<WindowOutcome> {
-  List.filled_by(@entries.size, index => WindowOutcome {
-    window: @entries[index].window,
-    span: plan.windows[index] else panic("every window was booked"),
-  })
+  List.filled_by(@entries.size, index => @entries[index].outcome(plan.windows[index]))
 }
 
 // The ID and seconds of each window that is booked or open after the second `time`, in input order.

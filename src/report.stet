@@ -15,9 +15,11 @@ pub fn replay_text(replay: Replay, cores: Int) -> Text {
 }
 
 fn window_line(outcome: WindowOutcome) -> Text {
-  span = outcome.span
-  late = span.start - outcome.window.start
-  "{outcome.window.id} window start={span.start} end={span.end} late={late} status=done\n"
+  window = outcome.window
+  span = outcome.span else return "{window.id} window status=cancelled\n"
+  late = span.start - window.start
+  status = if span.end < span.start + window.duration { "released" } else { "done" }
+  "{window.id} window start={span.start} end={span.end} late={late} status={status}\n"
 }
 
 pub fn plan_text(placements: [Placement]) -> Text {

@@ -224,14 +224,15 @@ fn Simulator.new(input: Workload) -> Simulator {
     ranks,
     shortenings: input.shortenings.sorted_by(shortening => -shortening.time),
     outages: input.outages.sorted_by(outage => -outage.time),
-    calendar: Calendar(input.windows),
+    calendar: Calendar(input.windows, input.releases),
     plan: Plan(input.cores, order.size, input.windows.size),
   }
 }
 
 fn Simulator.next_event(self) -> Int? {
-  times: [Int?; 6] = [
+  times: [Int?; 7] = [
     @shortenings.last()?.time,
+    @calendar.next_release(),
     @ends.first().map(end => end.key.0),
     @outages.last()?.time,
     @calendar.next_announcement(),
@@ -278,6 +279,7 @@ fn Simulator.step(edit self, now: Int) {
 
   @now = now
   @shorten_jobs()
+  @release_windows()
   @end_jobs()
   outage_end = @begin_outages()
   announced = @calendar.announce(edit @plan, @now)
@@ -313,6 +315,10 @@ fn Simulator.shorten(edit self, rank: Int, estimate: Int) {
   @plan.set_hold(rank, Span { ..hold, end: hold.start + estimate })
   if is_running { @list_ends(rank) }
   @has_freed_time = true
+}
+
+fn Simulator.release_windows(edit self) {
+  if @calendar.release(edit @plan, @now) { @has_freed_time = true }
 }
 
 // R7.

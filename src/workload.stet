@@ -13,6 +13,8 @@ pub data Outage { time: Time, cores: Cores, duration: Seconds }
 pub data Window { id: Text, time: Time, start: Time, cores: Cores, duration: Seconds }
   where time <= start
 
+pub data Release { time: Time, window_index: Size }
+
 // Each list is in input order.
 pub data Workload {
   cores: Cores,
@@ -20,6 +22,7 @@ pub data Workload {
   shortenings: List<Shortening> = [],
   outages: List<Outage> = [],
   windows: List<Window> = [],
+  releases: List<Release> = [],
 }
 
 // What the simulator needs, beyond the ranges of the types.
@@ -27,15 +30,17 @@ pub spec fn Workload.is_runnable(self) -> Bool {
   (every job in @jobs { job.cores <= @cores })
     and (every outage in @outages { outage.cores <= @cores })
     and (every window in @windows { window.cores <= @cores })
+    and (every release in @releases { release.window_index < @windows.size })
     and every shortening in @shortenings { shortening.job_index < @jobs.size }
 }
 
-pub table Fault | word: Str {
-  syntax        | "syntax"
-  missing_cores | "missing-cores"
-  range         | "range"
-  duplicate     | "duplicate"
-  unknown_job   | "unknown-job"
+pub table Fault  | word: Str {
+  syntax         | "syntax"
+  missing_cores  | "missing-cores"
+  range          | "range"
+  duplicate      | "duplicate"
+  unknown_job    | "unknown-job"
+  unknown_window | "unknown-window"
 }
 
 // An input with no records has no line to blame.
@@ -52,6 +57,7 @@ type Record =
   | shorten(time: Int, id: Text, estimate: Int)
   | outage(time: Int, cores: Int, duration: Int)
   | window(id: Text, time: Int, start: Int, cores: Int, duration: Int)
+  | release(time: Int, id: Text)
 
 // What an ID names, by its index in the workload.
 type Named = job(Size) | window(Size)
@@ -146,6 +152,14 @@ fn Parser.add_line(edit self, line: [u8]) {
       @ids[id] = :window(workload.windows.size)
       workload.windows.push(window)
     }
+    :release(time, id) => workload.releases.push(Release {
+      time: to_time(time),
+      window_index: if @ids.get(id) is some(:window(index)) {
+        index
+      } else {
+        fail Fault.unknown_window
+      },
+    })
   }
 }
 
@@ -177,6 +191,7 @@ fn parse_record(fields: [[u8]]) -> Record? {
       try parse_number(cores),
       try parse_number(duration),
     )
+    ["release", time, id] => :release(try parse_number(time), try parse_id(id))
     else => none
   }
 }

@@ -42,7 +42,7 @@ test "a workload reads back as it was written, in any layout" (
   for (time, size, length, runtime) in records {
     share = min(size, cores)
     job_count = expected.jobs.size
-    kind = rng.below(4)
+    kind = rng.below(5)
     if kind == 0 {
       expected.outages.push(Outage { time, cores: share, duration: length })
       text.add(write_line(edit rng, ["fail", "{zeros}{time}", "{share}", "{length}"]))
@@ -57,6 +57,10 @@ test "a workload reads back as it was written, in any layout" (
       expected.windows.push(Window { id, time, start, cores: share, duration: length })
       fields: List<Text> = ["window", id, "{time}", "{zeros}{start}", "{share}", "{length}"]
       text.add(write_line(edit rng, fields))
+    } else if kind == 3 and expected.windows.size > 0 {
+      window_index = rng.below(expected.windows.size)
+      expected.releases.push(Release { time, window_index })
+      text.add(write_line(edit rng, ["release", "{zeros}{time}", "w{window_index}"]))
     } else {
       // Some IDs differ only in case or in leading zeros, and some look like numbers.
       id = ["", "0", "job", "Job", "-", "._"][job_count % 6] + "{job_count / 6}"
@@ -92,6 +96,10 @@ test "syntax" {
     "window m 0 0 1 1 1",
     "window m! 0 0 1 1",
     "window m 0 -1 1 1",
+    "release 0",
+    "release 0 m 1",
+    "release m 0",
+    "release 0 m!",
   )
 
   expect third_line(line) == "line 3: syntax"
@@ -122,6 +130,7 @@ test "range" {
     "window m 0 0 5 1",
     "window m 0 0 1 0",
     "window m 0 0 1 10000001",
+    "release 4000000001 m",
   )
 
   expect third_line(line) == "line 3: range"
@@ -152,6 +161,12 @@ test "jobs and windows share one set of IDs" {
   expect third_line("window a 0 0 1 1") == "line 3: duplicate"
   expect third_line("{window}\n{each(window, "job m 0 1 1 1")}") == "line 4: duplicate"
   expect third_line("{window}\nshorten 0 m 1") == "line 4: unknown-job"
+}
+
+test "a release names a window from an earlier line" {
+  expect third_line("window m 5 5 1 1\nrelease 0 m\nrelease 4000000000 m") == "ok"
+  expect third_line(each("release 0 a", "release 0 m\nwindow m 0 0 1 1"))
+    == "line 3: unknown-window"
 }
 
 test "a line with two faults gets the one that the spec lists first" {
