@@ -1,6 +1,6 @@
 // A model of the spec. It's written from the spec's words, calls nothing of the program's, and
-// takes none of its shortcuts: it lifts every reservation for every outage, and compresses in every
-// step.
+// takes none of its shortcuts: it lifts every reservation for every outage and new window, and
+// rebooks the windows and compresses in every step.
 
 // For times too large to step through, the model can go straight to the next second at which a
 // record, a start or an end is due, and look for a fit only where the load changes.
@@ -10,6 +10,8 @@ pub type Record =
   | job(id: Text, submit: Int, cores: Int, estimate: Int, runtime: Int)
   | shorten(time: Int, id: Text, estimate: Int)
   | outage(time: Int, cores: Int, duration: Int)
+  | window(id: Text, time: Int, start: Int, cores: Int, duration: Int)
+  | release(time: Int, id: Text)
 
 type State = future | queued | running | done | timeout
 
@@ -27,32 +29,58 @@ type Job {
   displaced: Int = 0,
 }
 
+type WindowState = unknown | lifted | booked | open | done | released | cancelled
+
+type Window {
+  id: Text,
+  time: Int,
+  earliest: Int,
+  cores: Int,
+  duration: Int,
+  state: WindowState = :unknown,
+  start: Int,
+  end: Int = 0,
+}
+
 pub type Model {
   pace: Pace,
   cores: Int,
   records: List<Record>,
   jobs: List<Job>,
+  windows: List<Window>,
   known_outages: List<(Int, Int)> = [],  // The cores and end of each.
   pub readonly now: Int = -1,
   lost: Int = 0,
 }
 
 pub fn Model.new(pace: Pace, cores: Int, records: [Record]) -> Model {
-  var jobs = List<Job>()
+  var jobs = List<Job>(), windows = List<Window>()
   for record in records {
     if record is :job(id, submit, size, estimate, runtime) {
       jobs.push(Job { id, submit, cores: size, estimate, runtime })
+    } else if record is :window(id, time, start, size, duration) {
+      windows.push(Window { id, time, earliest: start, cores: size, duration, start })
     }
   }
 
-  Model { pace, cores, records, jobs }
+  Model { pace, cores, records, jobs, windows }
 }
 
-pub fn Model.is_finished(self) -> Bool { @jobs.all(job => job.state is :done | :timeout) }
+pub fn Model.is_finished(self) -> Bool {
+  @jobs.all(job => job.state is :done | :timeout)
+    and @windows.all(window => window.state is :done | :released | :cancelled)
+}
 
 // For a second from the current one on.
 pub fn Model.capacity(self, second: Int) -> Int {
-  max(0, @cores - @known_outages.sum(((cores, end)) => if second < end { cores } else { 0 }))
+  var left = @cores - @known_outages.sum(((cores, end)) => if second < end { cores } else { 0 })
+  for window in @windows {
+    if window.state is :booked | :open and window.start <= second < window.start + window.duration {
+      left -= window.cores
+    }
+  }
+
+  max(0, left)
 }
 
 fn Model.fits(self, index: Int, start: Int) -> Bool {
@@ -86,6 +114,15 @@ fn Model.first_fit(self, index: Int, earliest: Int) -> Int {
 fn Model.first_fit_by_changes(self, index: Int, earliest: Int) -> Int {
   var changes = List<(Int, Int)>()  // A time, and the cores that are taken or given back then.
   for (cores, end) in @known_outages { changes.extend([(0, cores), (end, -cores)]) }
+  for window in @windows {
+    if window.state is :booked | :open {
+      changes.extend([
+        (window.start, window.cores),
+        (window.start + window.duration, -window.cores),
+      ])
+    }
+  }
+
   for at, other in @jobs {
     if at != index and other.has_hold {
       changes.extend([(other.start, other.cores), (other.start + other.estimate, -other.cores)])
@@ -112,7 +149,14 @@ pub fn Model.next_second(self) -> Int {
   for record in @records {
     due.push(match record {
       :job(_, time, _, _, _) | :shorten(time, _, _) | :outage(time, _, _) => time
+      :window(_, time, _, _, _) | :release(time, _) => time
     })
+  }
+
+  for window in @windows {
+    if window.state is :booked | :open {
+      due.extend([window.start, window.start + window.duration])
+    }
   }
 
   for job in @jobs {
@@ -121,7 +165,7 @@ pub fn Model.next_second(self) -> Int {
     }
   }
 
-  due.filter(time => time > @now).min() else panic("an unfinished job has something due")
+  due.filter(time => time > @now).min() else panic("an unfinished job or window has something due")
 }
 
 fn Model.in_queue_order(self, state: State) -> List<Int> {
@@ -134,15 +178,89 @@ fn Model.in_queue_order(self, state: State) -> List<Int> {
 pub fn Model.step(edit self) {
   @now = @next_second()
   @shorten()
+  @release()
   @end()
   has_new_outage = @learn_outages()
+  for edit window in @windows {
+    if window.state is :booked { window.state = :lifted }  // Before R8, which doesn't count them.
+  }
+
   @kill()
-  if has_new_outage { @repair() }
+  has_new_window = @book()
+  if has_new_outage or has_new_window { @repair() }
   @compress()
   @submit()
   for index in @in_queue_order(:queued) {
     if @jobs[index].start == @now { @jobs[index].state = :running }
   }
+
+  for edit window in @windows {
+    if window.state is :booked and window.start == @now { window.state = :open }
+  }
+}
+
+fn Model.release(edit self) {
+  for edit window in @windows {
+    if window.state is :open and @now - window.start >= window.duration {
+      window.state = :done
+      window.end = @now
+    }
+  }
+
+  for record in @records {
+    if record is :release(time, id) and time == @now {
+      for edit window in @windows {
+        if window.id == id and window.state is :unknown | :booked | :open {
+          window.state = if window.state is :open { :released } else { :cancelled }
+          window.end = @now
+        }
+      }
+    }
+  }
+}
+
+// Returns whether a window was booked for the first time.
+fn Model.book(edit self) -> Bool {
+  var has_new_window = false
+  order = List.filled_by(@windows.size, at => at).sorted_by(at => (@windows[at].time, at))
+  for index in order {
+    is_new = @windows[index].state is :unknown and @windows[index].time == @now
+    if is_new { has_new_window = true }
+    if is_new or @windows[index].state is :lifted {
+      @windows[index].state = :booked
+      while @first_clash(@windows[index]) is some(second) {
+        @windows[index].start = if @pace is :skipping {
+          @next_change(second)
+        } else {
+          @windows[index].start + 1
+        }
+      }
+    }
+  }
+
+  has_new_window
+}
+
+// The first second of a booked window at which the running jobs' holds are over capacity.
+fn Model.first_clash(self, window: Window) -> Int? {
+  running = @jobs.filter(job => job.state is :running)
+  var second = window.start
+  while second < window.start + window.duration {
+    used = running.sum(job => if second < job.start + job.estimate { job.cores } else { 0 })
+    if used > @capacity(second) { return second }
+    second = if @pace is :skipping { @next_change(second) } else { second + 1 }
+  }
+
+  none
+}
+
+// The next second at which an outage, a window or a job's hold may begin or end.
+fn Model.next_change(self, second: Int) -> Int {
+  times = @known_outages.map(((_, end)) => end)
+    + @windows.flat_map(window => [window.start, window.start + window.duration])
+    + @jobs.map(job => job.start + job.estimate)
+
+  times.filter(time => time > second).min() else panic("the window itself ends later")
 }
 
 fn Model.shorten(edit self) {
@@ -228,10 +346,17 @@ fn Model.submit(edit self) {
 }
 
 pub fn Model.plan(self) -> Text {
-  @jobs
+  jobs = @jobs
     .filter(job => job.state is :running | :queued)
     .map(job => "{job.id} {job.state.name} {job.start} {job.start + job.estimate}\n")
-    .join("")
+
+  windows = @windows
+    .filter(window => window.state is :booked | :open)
+    .map(
+      window => "{window.id} {window.state.name} {window.start} {window.start + window.duration}\n"
+    )
+
+  (jobs + windows).join("")
 }
 
 pub fn Model.report(self) -> Text {
@@ -239,6 +364,15 @@ pub fn Model.report(self) -> Text {
   for job in @jobs {
     text.add("{job.id} promised={job.promised} start={job.start} end={job.end}")
     text.add(" wait={job.start - job.submit} displaced={job.displaced} status={job.state.name}\n")
+  }
+
+  for window in @windows {
+    text.add("{window.id} window")
+    if window.state is not :cancelled {
+      text.add(" start={window.start} end={window.end} late={window.start - window.earliest}")
+    }
+
+    text.add(" status={window.state.name}\n")
   }
 
   span = (@jobs.map(job => job.end).max() else 0) - (@jobs.map(job => job.submit).min() else 0)

@@ -78,6 +78,19 @@ fn Sample.add_outage(edit self, time: Int, cores: Int, duration: Int) {
   @records.push(:outage(time, cores, duration))
 }
 
+// A window's ID is made from its place among the records.
+fn Sample.add_window(edit self, time: Int, start: Int, cores: Int, duration: Int) -> Text {
+  id = "w{@records.size}"
+  @text.add("window {id} {time} {start} {cores} {duration}\n")
+  @records.push(:window(id, time, start, cores, duration))
+  id
+}
+
+fn Sample.add_release(edit self, time: Int, id: Str) {
+  @text.add("release {time} {id}\n")
+  @records.push(:release(time, id))
+}
+
 // The seed also picks how crowded it is, and how long its jobs and outages are.
 fn small_workload(seed: u64) -> Sample {
   var rng = random.new(seed)
@@ -102,6 +115,24 @@ fn small_workload(seed: u64) -> Sample {
   sample
 }
 
+// The same with up to 8 windows, which may each be released at any time, even twice.
+fn small_workload_with_windows(seed: u64) -> Sample {
+  var sample = small_workload(seed), rng = random.new(~seed)
+  period = 1 + rng.below(40)
+  notice = 1 + rng.below(20)
+  longest = 1 + rng.below(12)
+  for _ in 0..=rng.below(8) {
+    time = rng.below(period)
+    start = time + rng.below(notice)
+    id = sample.add_window(time, start, 1 + rng.below(sample.cores), 1 + rng.below(longest))
+    for _ in 0..[0, 0, 0, 1, 2][rng.below(5)] {
+      sample.add_release(rng.below(start + 2 * longest), id)
+    }
+  }
+
+  sample
+}
+
 // A number from 1 to `limit`. It's often at or next to a tenth of the limit times a whole number,
 // so that even large numbers tie, or miss by one.
 fn draw(edit rng: random.Rng, limit: Int) -> Int {
@@ -112,7 +143,7 @@ fn draw(edit rng: random.Rng, limit: Int) -> Int {
 // Jobs that arrive faster than they can run, with numbers up to the spec's limits. The outages and
 // shortenings go on while the queue drains. The seed picks whether the times start at 0, cross 2^31
 // or end at the limit.
-fn large_workload(seed: u64, job_count: Int) -> Sample {
+fn large_workload(seed: u64, job_count: Int, window_count: Int = 0) -> Sample {
   var rng = random.new(seed)
   cores = [10, 1000, 1_000_000][rng.below(3)]
   longest = [1000, 10_000_000][rng.below(2)]
@@ -138,11 +169,20 @@ fn large_workload(seed: u64, job_count: Int) -> Sample {
     )
   }
 
+  for _ in 0..window_count {
+    start = first + draw(edit rng, period)
+    time = max(start - draw(edit rng, [longest, period][rng.below(2)]), 0)
+    id = sample.add_window(time, start, draw(edit rng, cores), draw(edit rng, longest))
+    if rng.below(3) == 0 {
+      sample.add_release(min(time + draw(edit rng, 2 * longest), first + period), id)
+    }
+  }
+
   sample
 }
 
 test "P6: both outputs match a model that steps through every second" (seed: u64) {
-  sample = small_workload(seed)
+  sample = each(small_workload(seed), small_workload_with_windows(seed))
   input = sample.input()
   var expected = sample.model(:every_second)
   while not expected.is_finished() {
@@ -154,7 +194,7 @@ test "P6: both outputs match a model that steps through every second" (seed: u64
 }
 
 test "the model gives the same answers when it skips" (seed: u64) {
-  sample = small_workload(seed)
+  sample = each(small_workload(seed), small_workload_with_windows(seed))
   var stepping = sample.model(:every_second), skipping = sample.model(:skipping)
   while not stepping.is_finished() {
     stepping.step()
@@ -183,6 +223,15 @@ fn compare_with_model(sample: Sample) -> Int {
 
 test "outages and shortenings at large times match the model" (seed: u64) {
   _ = compare_with_model(large_workload(seed, 1 + Int(seed % 25)))
+}
+
+test "windows at large times match the model" (seed: u64) {
+  _ = compare_with_model(large_workload(seed, 1 + Int(seed % 25), 1 + Int(seed % 7)))
+}
+
+test "a long queue with windows matches the model" {
+  set_time_limit(120s)
+  expect compare_with_model(large_workload(u64(each(0..3)), 150, 40)) >= 100
 }
 
 test "a long queue matches the model" {
