@@ -391,7 +391,7 @@ fn Simulator.lift_windows(edit self) -> List<Int> {
   lifted
 }
 
-// When the last of the running jobs' holds ends.
+// When the last of the running jobs' holds ends, if the workload has windows.
 fn Simulator.drained(self) -> Int { @hold_ends.last().map(end => end.key.0) else @now }
 
 // Returns the ranks of the jobs that were killed or lost their reservations. Everything fits from
@@ -644,13 +644,16 @@ fn Simulator.stop(edit self, rank: Int) -> Int {
 
 fn Simulator.list_ends(edit self, rank: Int) {
   _ = @ends.put((@end_time(rank), rank), ())
-  _ = @hold_ends.put((@plan.hold(rank).end, rank), ())
+  if @has_windows() { _ = @hold_ends.put((@plan.hold(rank).end, rank), ()) }
 }
 
 fn Simulator.unlist_ends(edit self, rank: Int) {
   _ = @ends.remove((@end_time(rank), rank))
-  _ = @hold_ends.remove((@plan.hold(rank).end, rank))
+  if @has_windows() { _ = @hold_ends.remove((@plan.hold(rank).end, rank)) }
 }
+
+// Only windows need `hold_ends`, and keeping it would slow other replays by up to a fifth.
+fn Simulator.has_windows(self) -> Bool { not @plan.windows.is_empty() }
 
 // When a running job reaches its runtime or its current estimate.
 fn Simulator.end_time(self, rank: Int) -> Int {
