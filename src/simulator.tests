@@ -54,6 +54,38 @@ test "a job that ends as an outage begins isn't killed, and one that was due is 
   expect result.lost == 0
 }
 
+// Each window's real start and end, unless it was cancelled.
+fn window_times(input: Str) -> List<(Int, Int)?> {
+  replay(workload.parse(input)).windows
+    .map(window => window.span.map(span => (span.start, span.end)))
+}
+
+test "a window that waited for a job stays put when that job is killed or shortened" {
+  input = "cores 2\njob a 0 2 10 10\nwindow m 1 2 1 3\n" + each("fail 4 1 1", "shorten 4 a 1")
+  expect window_times(input) == [(10, 13)]
+}
+
+test "a delayed window can delay one announced after it, and frees its old time" {
+  input = "cores 4\njob a 0 2 30 30\nwindow n 2 10 2 5\nwindow m 1 5 2 5\njob b 3 1 6 6\nfail 4 1 4"
+  expect window_times(input) == [(13, 18), (8, 13)]
+  expect times(input) == [(0, 0, 30), (15, 18, 24)]
+  expect times(input + "\njob c 3 1 3 3")[2] == (15, 4, 7)
+}
+
+test "a window that is due as an outage begins gives way, but an open one doesn't" {
+  input = "cores 2\njob a 0 1 10 10\nwindow m 0 5 1 3\n"
+  expect times(input + "fail 5 1 1") == [(0, 0, 10)]
+  expect window_times(input + "fail 5 1 1") == [(6, 9)]
+  expect times(input + "fail 6 1 1") == [(0, 7, 17)]
+  expect window_times(input + "fail 6 1 1") == [(5, 8)]
+}
+
+test "a window that is released as it's announced displaces nobody" {
+  input = "cores 1\njob a 0 1 5 5\njob b 0 1 5 5\nwindow m 2 5 1 9\nrelease 2 m"
+  expect replay(workload.parse(input)).outcomes.all(job => job.displaced == 0)
+  expect window_times(input) == [none]
+}
+
 // A workload as the program reads it, and as the model does.
 type Sample { cores: Int, text: Text, records: List<Record> = [], job_count: Int = 0 }
 
@@ -242,7 +274,12 @@ test "a long queue matches the model" {
 test "P4: a job that was never displaced starts between its submission and its promise" (
   seed: u64,
 ) {
-  input = each(small_workload(seed), large_workload(seed, 60)).input()
+  input = each(
+    small_workload(seed),
+    small_workload_with_windows(seed),
+    large_workload(seed, 60, each(0, 15)),
+  ).input()
+
   for outcome in replay(input).outcomes {
     if outcome.displaced == 0 {
       expect outcome.job.submit <= outcome.run.start <= outcome.promised
@@ -251,7 +288,8 @@ test "P4: a job that was never displaced starts between its submission and its p
 }
 
 test "P5: every job ends, and running jobs never use more than the capacity" (seed: u64) {
-  input = small_workload(seed).input()
+  input = each(small_workload(seed), small_workload_with_windows(seed)).input()
+  windows = replay(input).windows.filter_map(outcome => outcome.span)
   var simulator = Simulator(input), now = 0
   while simulator.next_event() is some(next) {
     expect next >= now
@@ -259,9 +297,37 @@ test "P5: every job ends, and running jobs never use more than the capacity" (se
 
     covering = input.outages.filter(outage => outage.time <= now < outage.time + outage.duration)
     used = simulator.jobs.sum(entry => if entry.state is :running { entry.job.cores } else { 0 })
-    expect used <= max(input.cores - covering.sum(outage => outage.cores), 0)
+    open = windows.filter(span => span.start <= now < span.end).sum(span => span.cores)
+    expect used <= max(input.cores - covering.sum(outage => outage.cores) - open, 0)
     now += 1
   }
 
   expect simulator.jobs.all(entry => entry.state is :ended(_))
+}
+
+test "P7 and P8: only an outage kills a job or delays a window" (seed: u64) {
+  input = each(small_workload_with_windows(seed), large_workload(seed, 30, 10)).input()
+  var simulator = Simulator(input)
+  while simulator.next_event() is some(now) {
+    before = copy simulator
+    simulator.step(now)
+    has_outage = input.outages.any(outage => outage.time == now)
+    has_announcement = input.windows.any(window => window.time == now)
+    for rank, job in simulator.jobs {
+      if before.jobs[rank].state is :running and not has_outage {
+        expect job.state is :ended(_)
+          or simulator.plan.hold(rank).start == before.plan.hold(rank).start
+      }
+
+      expect has_outage or has_announcement or job.displaced == before.jobs[rank].displaced
+    }
+
+    for index, window in simulator.plan.windows {
+      span = window else continue
+      expect span.start >= input.windows[index].start
+      if before.plan.windows[index] is some(booked) {
+        expect span.start == booked.start or (has_outage and span.start > booked.start >= now)
+      }
+    }
+  }
 }

@@ -24,6 +24,10 @@ lines() {
       print id " promised=" whole(promised) " start=" whole(start) " end=" whole(end) \
         " wait=" whole(start - submit) " displaced=" displaced " status=" status
     }
+    function window(id, earliest, start, end, status) {
+      print id " window start=" whole(start) " end=" whole(end) " late=" whole(start - earliest) \
+        " status=" status
+    }
     function hold(id, state, start, end) { print id, state, whole(start), whole(end) }
     BEGIN { '"$1"' }'
 }
@@ -96,6 +100,61 @@ lines '
   }
   print "total jobs=66666 makespan=3999840017 mean_wait=4.50 utilization=0.01 lost=266664"
 ' | check repeated
+
+# Every window is announced at 0. In each 100 seconds, an outage delays one of them by 3, which
+# displaces the job that was reserved behind it.
+lines '
+  print "cores 4"
+  for (i = 0; i < 24999; i++) {
+    t = i * 100
+    print "window w" i, 0, t + 10, "2 20\njob a" i, t, "2 20 20\njob b" i, t, "4 5 5\nfail", t + 8, "1 5"
+  }
+' > delayed
+lines '
+  for (i = 0; i < 24999; i++) {
+    t = i * 100
+    job("a" i, t, t, t, t + 20, 0, "done")
+    job("b" i, t, t + 30, t + 33, t + 38, 1, "done")
+  }
+  for (i = 0; i < 24999; i++) window("w" i, i * 100 + 10, i * 100 + 13, i * 100 + 33, "done")
+  print "total jobs=49998 makespan=2499838 mean_wait=16.50 utilization=15.00 lost=0"
+' | check delayed
+lines '
+  hold("a0", "running", 0, 20); hold("b0", "queued", 33, 38); hold("w0", "open", 13, 33)
+  for (i = 1; i < 24999; i++) hold("w" i, "booked", i * 100 + 10, i * 100 + 30)
+' | check delayed --plan 13
+
+# At the latest times, each window waits for 33,333 running jobs, until after the last time that a
+# record can have. Every other one is cancelled, and the last is announced at that time.
+lines '
+  print "cores 1000000"
+  for (i = 0; i < 33333; i++) print "job j" i " 3999000000 30 10000000 10000000"
+  for (i = 0; i < 44444; i++) {
+    t = whole(4e9 - i)
+    print "window w" i, t, t, "1000000 10000000"
+    if (i % 2) print "release 4000000000 w" i
+  }
+' > waiting
+lines '
+  for (i = 0; i < 33333; i++) job("j" i, 3999e6, 3999e6, 3999e6, 4009e6, 0, "done")
+  for (i = 0; i < 44444; i++) {
+    if (i % 2) print "w" i " window status=cancelled"
+    else window("w" i, 4e9 - i, 4009e6, 4019e6, "done")
+  }
+  print "total jobs=33333 makespan=10000000 mean_wait=0.00 utilization=100.00 lost=0"
+' | check waiting
+
+# A window a week on a spare core, announced a year ahead, beside a queue that lasts for 120 years.
+lines '
+  print "cores 3"
+  for (i = 0; i < 93000; i++) print "job j" i " 0 2 40000 40000"
+  for (i = 52; i < 6200; i++) print "window w" i, whole((i - 52) * 604800), whole(i * 604800), "1 28800"
+' > weekly
+lines '
+  for (i = 0; i < 93000; i++) job("j" i, 0, i * 4e4, i * 4e4, (i + 1) * 4e4, 0, "done")
+  for (i = 52; i < 6200; i++) window("w" i, i * 604800, i * 604800, i * 604800 + 28800, "done")
+  print "total jobs=93000 makespan=3720000000 mean_wait=1859980000.00 utilization=66.67 lost=0"
+' | check weekly
 
 # A line of 20 MB.
 { printf 'cores 1\njob a '; head -c 20000000 /dev/zero | tr '\0' 0; echo '7 1 2 2'; } > long
