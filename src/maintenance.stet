@@ -2,7 +2,7 @@
 //
 // Like an outage, a window stays in the plan once it has begun. Opening and running its course
 // change nothing there, so they need no step, and are worked out from the time.
-import ./plan { Plan, Span }
+import ./plan { Plan, Span, is_part_of }
 import ./workload { Release, Window }
 
 // `span` is the seconds for which the window was really open, or none if it was cancelled.
@@ -28,8 +28,56 @@ pub type Calendar {
   releases: List<Release>,            // Those still to come, likewise.
   starts: Heap<(Int, Int)> = Heap(),  // Each booked window's start and index, and some old ones.
 }
+  claim is_heap(@starts.items(), is_sooner)
+  claim every entry in @entries { entry.start >= entry.window.start }
+
+// Whether each of a plan's windows is at its latest booking, with its CORES and, unless it has had
+// a release, its DURATION. One that has yet to open is also listed where `lift` looks for it.
+pub spec fn Calendar.describes(self, windows: [Span?], now: Int) -> Bool {
+  windows.size == @entries.size and every index, window in windows {
+    if window is some(span) {
+      @entries[index].describes(span, now)
+        and (span.start < now or @starts.items().has((span.start, index)))
+    }
+  }
+}
+
+spec fn Entry.describes(self, span: Span, now: Int) -> Bool {
+  span.start == @start
+    and span.cores == @window.cores
+    and span.end <= @start + @window.duration
+    and if @has_had_release { span.end <= now } else { span.end == @start + @window.duration }
+}
+
+pub spec fn Calendar.is_for(self, windows: [Window]) -> Bool {
+  @entries.size == windows.size
+    and every index, entry in @entries { entry.window == windows[index] }
+}
+
+pub spec fn Calendar.announces_at(self, time: Int) -> Bool {
+  any entry in @entries { entry.window.time == time }
+}
+
+// Whether it has the same windows as `before`, and none has moved earlier or lost its release.
+pub spec fn Calendar.follows(self, before: Calendar) -> Bool {
+  @entries.size == before.entries.size and every index, entry in @entries {
+    entry.window == before.entries[index].window
+      and entry.start >= before.entries[index].start
+      and (entry.has_had_release or not before.entries[index].has_had_release)
+  }
+}
+
+// Whether these windows will have ended by `time`, wherever they're booked.
+pub spec fn Calendar.will_end_by(self, indexes: [Int], drained: Int, time: Int) -> Bool {
+  every index in indexes {
+    0 <= index < @entries.size
+      and max(@entries[index].start, drained) + @entries[index].window.duration <= time
+  }
+}
 
 pub fn Calendar.new(windows: [Window], releases: [Release]) -> Calendar {
+  claim result.is_for(windows)
+
   indexes = List.filled_by(windows.size, index => index)
   Calendar {
     entries: windows.map(window => Entry { window, start: window.start }),
@@ -44,6 +92,24 @@ pub fn Calendar.next_release(self) -> Int? { @releases.last()?.time }
 
 // R17. Returns whether any time was freed.
 pub fn Calendar.release(edit self, edit plan: Plan, now: Int) -> Bool {
+  proved require @describes(plan.windows, now)
+  claim @describes(plan.windows, now)
+    and @follows(old self)
+    and plan.has_all_but_windows_of(old plan)
+  claim every time: Int { plan.out_of_service(time) <= (old plan).out_of_service(time) }
+  claim result or identical(plan, old plan)
+  claim if result { (old self).next_release() == now }
+  claim every index, window in plan.windows {
+    if window is some(span) {
+      (old plan.windows)[index] is some(before) and before.start == span.start
+    } else {
+      (old plan.windows)[index] is none
+        or (old plan.windows)[index] is some(before)
+          and before.start >= now
+          and @entries[index].has_had_release
+    }
+  }
+
   var has_freed_time = false
   while @releases.last() is some(release) and release.time == now {
     index = release.window_index
@@ -61,6 +127,18 @@ pub fn Calendar.release(edit self, edit plan: Plan, now: Int) -> Bool {
 // Books this second's windows for as long as they only take cores that are spare at their START,
 // which needs no repair. Returns the rest, in order.
 pub fn Calendar.announce(edit self, edit plan: Plan, now: Int) -> List<Int> {
+  proved require @describes(plan.windows, now)
+  claim @describes(plan.windows, now)
+    and @follows(old self)
+    and plan.has_all_but_windows_of(old plan)
+  claim is_part_of(old plan.windows, plan.windows)
+  claim every time: Int { plan.out_of_service(time) >= (old plan).out_of_service(time) }
+  claim every time: Int {
+    if (old plan).is_within_capacity(time) { plan.is_within_capacity(time) }
+  }
+
+  claim result.is_empty() or (old self).announces_at(now)
+
   var unbooked = List<Int>()
   while @unannounced.last() is some(index) and @entries[index].window.time == now {
     @unannounced.pop()
@@ -78,10 +156,28 @@ pub fn Calendar.announce(edit self, edit plan: Plan, now: Int) -> List<Int> {
 // Lifts the booked windows that start before the running jobs have drained, and returns them in
 // R18's order. A later one would book the same start again, and can't be what delays another.
 pub fn Calendar.lift(edit self, edit plan: Plan, now: Int, drained: Int) -> List<Int> {
+  proved require @describes(plan.windows, now)
+  claim @describes(plan.windows, now) and plan.has_all_but_windows_of(old plan)
+  claim @entries == old @entries
+  claim every time: Int { plan.out_of_service(time) <= (old plan).out_of_service(time) }
+  claim if result.is_empty() { identical(plan, old plan) }
+  claim every index, window in plan.windows {
+    window == (old plan.windows)[index]
+      or (window is none
+        and result.has(index)
+        and (old plan.windows)[index] is some(span)
+        and span.start >= now)
+  }
+
+  // R8: a booked window that is left doesn't meet a running job.
+  claim every window in plan.windows {
+    if window is some(span) { span.start < now or span.start >= drained }
+  }
+
   var lifted = List<Int>()
   while @starts.peek() is some((start, index)) and start < drained {
     @starts.pop(is_sooner)
-    if start >= now and plan.windows[index] is not none {
+    if plan.windows[index] is some(span) and span.start >= now {
       plan.set_window(index, none)
       lifted.push(index)
     }
@@ -93,6 +189,8 @@ pub fn Calendar.lift(edit self, edit plan: Plan, now: Int, drained: Int) -> List
 // Returns a time, from `horizon` on, by which these windows will have ended wherever they're
 // booked.
 pub fn Calendar.latest_end(self, indexes: [Int], drained: Int, horizon: Int) -> Int {
+  claim result >= horizon and @will_end_by(indexes, drained, result)
+
   var latest = horizon
   for index in indexes {
     latest = max(latest, max(@entries[index].start, drained) + @entries[index].window.duration)
@@ -102,8 +200,33 @@ pub fn Calendar.latest_end(self, indexes: [Int], drained: Int, horizon: Int) -> 
 }
 
 // R18. The reservations before `drained` have to be lifted first, so that only running jobs count.
-pub fn Calendar.book(edit self, edit plan: Plan, indexes: [Int], drained: Int) {
+pub fn Calendar.book(edit self, edit plan: Plan, indexes: [Int], now: Int, drained: Int) {
+  proved require @describes(plan.windows, now)
+  claim @describes(plan.windows, now)
+    and @follows(old self)
+    and plan.has_all_but_windows_of(old plan)
+  claim is_part_of(old plan.windows, plan.windows)
+  claim every index in indexes { plan.windows.get(index) is some(some(_)) }
+  claim every time: Int { plan.out_of_service(time) >= (old plan).out_of_service(time) }
+  claim every time: Int {
+    if time < drained and (old plan).is_within_capacity(time) { plan.is_within_capacity(time) }
+  }
+
+  claim every time: Int {
+    if (old self).will_end_by(indexes, drained, time) {
+      plan.out_of_service(time) == (old plan).out_of_service(time)
+    }
+  }
+
   for index in indexes {
+    invariant @follows(old self)
+    invariant every at, entry in @entries { entry.start <= max((old @entries)[at].start, drained) }
+    invariant every time: Int {
+      if (old self).will_end_by(indexes, drained, time) {
+        plan.out_of_service(time) == (old plan).out_of_service(time)
+      }
+    }
+
     @entries[index].start = plan.earliest_booking(@entries[index].span(), drained)
     @place(edit plan, index)
   }
@@ -111,6 +234,11 @@ pub fn Calendar.book(edit self, edit plan: Plan, indexes: [Int], drained: Int) {
 
 fn Calendar.place(edit self, edit plan: Plan, index: Int) {
   require 0 <= index < plan.windows.size, plan.windows[index] is none
+  require not @entries[index].has_had_release
+  claim every time: Int {
+    plan.out_of_service(time)
+      == (old plan).out_of_service(time) + @entries[index].span().cores_at(time)
+  }
 
   plan.set_window(index, @entries[index].span())
   @starts.push((@entries[index].start, index), is_sooner)
@@ -118,6 +246,11 @@ fn Calendar.place(edit self, edit plan: Plan, index: Int) {
 
 // In input order, once there are no more events.
 pub fn Calendar.outcomes(self, plan: Plan) -> List<WindowOutcome> {
+  claim result.size == @entries.size
+  claim every index, outcome in result {
+    outcome.window == @entries[index].window and outcome.span == plan.windows[index]
+  }
+
   List.filled_by(@entries.size, index => @entries[index].outcome(plan.windows[index]))
 }
 

@@ -382,7 +382,15 @@ pub spec fn with_kept(holds: [Span?], lifted: [Reservation], kept: [Span?]) -> [
   if 0 <= rank < before.size { before.with_item_at(rank, kept[last]) } else { before }
 }
 
-// Whether each hold is as it was, or has been taken away.
+// Whether the plan only differs from `before` in its windows.
+pub spec fn Plan.has_all_but_windows_of(self, before: Plan) -> Bool {
+  @cores == before.cores
+    and @outages == before.outages
+    and @holds == before.holds
+    and @windows.size == before.windows.size
+}
+
+// Whether each hold or window is as it was, or has been taken away.
 pub spec fn is_part_of(after: [Span?], before: [Span?]) -> Bool {
   after.size == before.size and every rank, hold in after { hold is none or hold == before[rank] }
 }

@@ -3,7 +3,7 @@
 import sorted { SortedMap }
 import ./maintenance { Calendar, WindowOutcome }
 import ./plan {
-  Plan, Reservation, Span, failed, fits_until_horizon, is_in_queue_order, is_part_of,
+  Plan, Reservation, Span, failed, fits_until_horizon, held, is_in_queue_order, is_part_of,
   late_reservations_can_stay, stays_settled,
 }
 import ./workload { Job, Outage, Shortening, Workload }
@@ -36,6 +36,18 @@ pub fn replay(input: Workload) -> Replay {
     every outcome in result.outcomes { outcome.displaced == 0 }
   }
 
+  // P8: a window never opens before START. It's open for no longer than its DURATION.
+  claim result.windows.size == input.windows.size
+  claim every index, outcome in result.windows {
+    window = input.windows[index]
+    outcome.window == window
+      and if outcome.span is some(span) {
+        span.start >= window.start
+          and span.end <= span.start + window.duration
+          and span.cores == window.cores
+      }
+  }
+
   var simulator = Simulator(input)
   while simulator.next_event() is some(now) {
     invariant if input.outages.is_empty() and input.windows.is_empty() {
@@ -43,7 +55,7 @@ pub fn replay(input: Workload) -> Replay {
     }
 
     // The capacity that each step keeps within (P5) is the workload's.
-    invariant simulator.has_machine_of(input)
+    invariant simulator.has_machine_of(input) and simulator.calendar.is_for(input.windows)
 
     simulator.step(now)
   }
@@ -94,18 +106,21 @@ type Simulator {
   outages: List<Outage>,          // Likewise.
   calendar: Calendar,
   plan: Plan,
-  now: Int = -1,  // The second of the latest step.
-  submitted: Int = 0,  // The jobs below this rank have been submitted.
-  queue: SortedMap<Int, ()> = SortedMap(),  // The ranks of the queued jobs.
-  starts: Heap<Timed> = Heap(),  // When each reservation starts.
+  now: Int = -1,                                // The second of the latest step.
+  submitted: Int = 0,                           // The jobs below this rank have been submitted.
+  queue: SortedMap<Int, ()> = SortedMap(),      // The ranks of the queued jobs.
+  starts: Heap<Timed> = Heap(),                 // When each reservation starts.
   running: SortedMap<Timed, ()> = SortedMap(),  // When each running job started.
-  ends: SortedMap<Timed, ()> = SortedMap(),  // When each running job will end.
-  hold_ends: SortedMap<Timed, ()> = SortedMap(),  // When each running job's estimate is up.
+  ends: SortedMap<Timed, ()> = SortedMap(),     // When each running job will end.
+  // When each running job's estimate is up. Only windows need this, so without any it stays empty,
+  // or it would slow a replay by up to a fifth.
+  hold_ends: SortedMap<Timed, ()> = SortedMap(),
   has_freed_time: Bool = false,  // Whether any time was given up since the last compression.
   lost: Int = 0,
 }
   claim @plan.holds.size == @jobs.size
   claim @queue.is_valid() and @running.is_valid() and is_heap(@starts.items(), is_sooner)
+  claim @hold_ends.is_valid() and @calendar.describes(@plan.windows, @now)
 
   // R2: the plan knows of no outage before it begins.
   claim every outage in @plan.outages { outage.start <= @now }
@@ -116,7 +131,9 @@ type Simulator {
     if hold is some(span) {
       @jobs[rank].is_size_of(span)
         and if @jobs[rank].state is :running {
-          span.start <= @now and @running.has((span.start, rank))
+          span.start <= @now
+            and @running.has((span.start, rank))
+            and (@plan.windows.size == 0 or @hold_ends.has((span.end, rank)))
         } else {
           @jobs[rank].state is :queued
             and @queue.has(rank)
@@ -164,7 +181,7 @@ spec fn Simulator.knows_of_begun_outages(self) -> Bool {
 // What makes it safe to skip R10 unless time has been freed.
 spec fn Simulator.knows_of_freed_time(self) -> Bool { @has_freed_time or @plan.is_compressed(@now) }
 
-// Whether this start keeps the job's promise, if it has one that no outage has excused.
+// Whether this start keeps the job's promise, if it has one that no displacement has excused.
 spec fn Progress.may_start_at(self, start: Int, now: Int) -> Bool {
   if @displaced == 0 and @promised is some(promised) {
     @job.submit <= now and @job.submit <= start <= promised
@@ -190,6 +207,47 @@ spec fn Simulator.has_displacements_of(self, before: Simulator) -> Bool {
     and every rank, progress in @jobs { progress.displaced == before.jobs[rank].displaced }
 }
 
+// When a job that is running or has ended began its run.
+spec fn Simulator.run_start(self, rank: Int) -> Int? {
+  if not (0 <= rank < @jobs.size == @plan.holds.size) { return none }
+  if @jobs[rank].state is :ended(run) { return run.start }
+  if @jobs[rank].state is :running { @plan.holds[rank]?.start } else { none }
+}
+
+// Whether no job has been killed since `before`: each run that had begun goes on, or has ended.
+spec fn Simulator.has_runs_of(self, before: Simulator) -> Bool {
+  @lost == before.lost and every rank in 0..before.jobs.size {
+    before.run_start(rank) is none or @run_start(rank) == before.run_start(rank)
+  }
+}
+
+// Whether each window that is in both plans has the same start in both.
+spec fn keeps_starts(after: [Span?], before: [Span?]) -> Bool {
+  after.size == before.size and every index, window in before {
+    if window is some(span) and after[index] is some(kept) { kept.start == span.start }
+  }
+}
+
+// Whether no window has moved earlier, and each that opened before `now` still has its start.
+spec fn only_delays_unopened(after: [Span?], before: [Span?], now: Int) -> Bool {
+  after.size == before.size and every index, window in before {
+    if window is some(span) {
+      if after[index] is some(kept) {
+        kept.start == span.start or now <= span.start < kept.start
+      } else {
+        now <= span.start
+      }
+    }
+  }
+}
+
+// Whether every running job's hold has ended by `time`. It only matters to windows.
+spec fn Simulator.is_drained_by(self, time: Int) -> Bool {
+  @plan.windows.size == 0 or every rank, hold in @plan.holds {
+    if hold is some(span) and @jobs.get(rank)?.state is some(:running) { span.end <= time }
+  }
+}
+
 // Whether `ranks` leads from each of these jobs to its progress.
 spec fn Simulator.has_jobs(self, jobs: [Job]) -> Bool {
   @ranks.size == jobs.size
@@ -197,7 +255,7 @@ spec fn Simulator.has_jobs(self, jobs: [Job]) -> Bool {
 }
 
 fn Simulator.new(input: Workload) -> Simulator {
-  claim result.has_jobs(input.jobs)
+  claim result.has_jobs(input.jobs) and result.calendar.is_for(input.windows)
   claim result.has_machine_of(input) and result.knows_of_begun_outages()
   claim result.outages.size == input.outages.size
   claim every progress in result.jobs { progress.displaced == 0 }
@@ -274,7 +332,22 @@ fn Simulator.step(edit self, now: Int) {
   // R9: D only rises in a second at which an outage begins or a window is announced.
   claim if every outage in old @outages { outage.time != now } {
     @outages == old @outages
-      and ((old @calendar).next_announcement() == now or @has_displacements_of(old self))
+      and ((old @calendar).announces_at(now) or @has_displacements_of(old self))
+  }
+
+  // P7: jobs are killed only in a second at which an outage begins.
+  claim if every outage in old @outages { outage.time != now } { @has_runs_of(old self) }
+
+  // P8: a window only moves as an outage begins, only later, and only before it has opened. It only
+  // leaves the plan before it has opened, in a second that has a release.
+  claim @calendar.follows(old @calendar)
+  claim if every outage in old @outages { outage.time != now } {
+    keeps_starts(@plan.windows, old @plan.windows)
+  }
+
+  claim only_delays_unopened(@plan.windows, old @plan.windows, now)
+  claim (old @calendar).next_release() == now or every index, window in old @plan.windows {
+    window is none or @plan.windows[index] is not none
   }
 
   @now = now
@@ -282,7 +355,7 @@ fn Simulator.step(edit self, now: Int) {
   @release_windows()
   @end_jobs()
   outage_end = @begin_outages()
-  announced = @calendar.announce(edit @plan, @now)
+  announced = @announce_windows()
   if outage_end is not none or not announced.is_empty() { @repair(outage_end, announced) }
   @compress()
   @submit_jobs()
@@ -291,6 +364,7 @@ fn Simulator.step(edit self, now: Int) {
 
 // R6.
 fn Simulator.shorten_jobs(edit self) {
+  claim @has_runs_of(old self)
   claim @has_promises_of(old self) and @has_displacements_of(old self)
   claim if (old self).is_within_capacity() { @is_within_capacity() }
   claim if (old self).knows_of_freed_time() { @knows_of_freed_time() }
@@ -303,26 +377,36 @@ fn Simulator.shorten_jobs(edit self) {
 
 // A running job's end may move into the past, and R7 then ends it in this same second.
 fn Simulator.shorten(edit self, rank: Int, estimate: Int) {
+  claim @has_runs_of(old self)
   claim if (old self).is_within_capacity() { @is_within_capacity() }
   claim if (old self).knows_of_freed_time() { @knows_of_freed_time() }
 
   if estimate >= @jobs[rank].estimate { return }
   is_running = @jobs[rank].state is :running
-  if is_running { @unlist_ends(rank) }
+  if is_running { _ = @ends.remove((@end_time(rank), rank)) }
   @jobs[rank].estimate = estimate
 
   hold = @plan.holds[rank] else return
   @plan.set_hold(rank, Span { ..hold, end: hold.start + estimate })
-  if is_running { @list_ends(rank) }
+  if is_running and @hold_ends.remove((hold.end, rank)) is not none {
+    _ = @hold_ends.put((hold.start + estimate, rank), ())
+  }
+
+  if is_running { _ = @ends.put((@end_time(rank), rank), ()) }
   @has_freed_time = true
 }
 
+// R17.
 fn Simulator.release_windows(edit self) {
+  claim if (old self).is_within_capacity() { @is_within_capacity() }
+  claim if (old self).knows_of_freed_time() { @knows_of_freed_time() }
+
   if @calendar.release(edit @plan, @now) { @has_freed_time = true }
 }
 
 // R7.
 fn Simulator.end_jobs(edit self) {
+  claim @has_runs_of(old self)
   claim @has_promises_of(old self) and @has_displacements_of(old self)
   claim if (old self).is_within_capacity() { @is_within_capacity() }
   claim if (old self).knows_of_freed_time() { @knows_of_freed_time() }
@@ -364,19 +448,44 @@ fn Simulator.begin_outages(edit self) -> Int? {
   horizon
 }
 
+// Returns those of this second's windows that it takes a repair to book.
+fn Simulator.announce_windows(edit self) -> List<Int> {
+  claim @calendar.follows(old @calendar) and is_part_of(old @plan.windows, @plan.windows)
+  claim every time: Int {
+    if (old @plan).is_within_capacity(time) { @plan.is_within_capacity(time) }
+  }
+
+  claim if (old self).knows_of_freed_time() { @knows_of_freed_time() }
+
+  unbooked = @calendar.announce(edit @plan, @now)
+  proof stays_settled(old @plan, @plan, @now)
+  unbooked
+}
+
 // R8, R18 and R9. `outage_end` is the result of `begin_outages`, and the windows in `announced`
 // have yet to be booked.
 fn Simulator.repair(edit self, outage_end: Int?, announced: [Int]) {
   proved require @plan.is_within_capacity_from(outage_end else @now)
+  proved require if outage_end is some(end) { end > @now }
+  claim if outage_end is none { @has_runs_of(old self) }
+  claim @calendar.follows(old @calendar)
+  claim every index, window in old @plan.windows {
+    if window is some(before) {
+      @plan.windows[index] is some(after)
+        and (after == before or (outage_end is not none and @now <= before.start <= after.start))
+    }
+  }
+
   claim @has_promises_of(old self)
   claim @is_within_capacity()
   claim if (old self).knows_of_freed_time() { @knows_of_freed_time() }
 
   // Without an outage, R18 would book each window where it is, and R8 would kill nothing.
   has_outage = outage_end is not none
-  windows = if has_outage { @lift_windows() + announced } else { copy announced }
-  horizon = @calendar.latest_end(windows, @drained(), outage_end else @now)
-  displaced = @keep_what_fits(horizon, has_outage, windows)
+  drained = @drained()
+  windows = if has_outage { @lift_windows(drained) + announced } else { copy announced }
+  horizon = @calendar.latest_end(windows, drained, outage_end else @now)
+  displaced = @keep_what_fits(horizon, has_outage, windows, drained)
   for rank in displaced.sorted() {
     @jobs[rank].displaced += 1
     _ = @reserve(rank)
@@ -385,14 +494,26 @@ fn Simulator.repair(edit self, outage_end: Int?, announced: [Int]) {
 }
 
 // Returns the booked windows that an outage might delay, which would free their time.
-fn Simulator.lift_windows(edit self) -> List<Int> {
-  lifted = @calendar.lift(edit @plan, @now, @drained())
+fn Simulator.lift_windows(edit self, drained: Int) -> List<Int> {
+  claim if (old self).knows_of_freed_time() { @knows_of_freed_time() }
+
+  lifted = @calendar.lift(edit @plan, @now, drained)
   if not lifted.is_empty() { @has_freed_time = true }
   lifted
 }
 
 // When the last of the running jobs' holds ends, if the workload has windows.
-fn Simulator.drained(self) -> Int { @hold_ends.last().map(end => end.key.0) else @now }
+fn Simulator.drained(self) -> Int {
+  claim result >= @now and @is_drained_by(result)
+  claim every time: Int {
+    if time >= @now and @is_drained_by(time) { @plan.windows.size == 0 or result <= time }
+  }
+
+  (end, rank) = @hold_ends.last()?.key else return @now
+  is_current = @jobs[rank].state is :running and @plan.hold(rank).end == end and end > @now
+  if not is_current { panic("`hold_ends` is up to date") }
+  end
+}
 
 // Returns the ranks of the jobs that were killed or lost their reservations. Everything fits from
 // `horizon` on, so a reservation that starts there would be put back, and can't be what keeps
@@ -402,8 +523,22 @@ fn Simulator.keep_what_fits(
   horizon: Int,
   has_outage: Bool,
   windows: [Int],
+  drained: Int,
 ) -> List<Int> {
-  proved require horizon > @now and @plan.is_within_capacity_from(horizon)
+  proved require horizon >= @now and drained >= @now and @is_drained_by(drained)
+  proved require @calendar.will_end_by(windows, drained, horizon)
+  proved require if has_outage {
+    horizon > @now and @plan.is_within_capacity_from(horizon) and every window in @plan.windows {
+      if window is some(span) { span.start < @now or span.start >= drained }
+    }
+  } else {
+    @is_within_capacity()
+  }
+
+  claim has_outage or @has_runs_of(old self)
+  claim has_outage or every rank in result { (old self).run_start(rank) is none }
+  claim @calendar.follows(old @calendar) and is_part_of(old @plan.windows, @plan.windows)
+  claim every index in windows { @plan.windows.get(index) is some(some(_)) }
   claim @is_within_capacity()
   claim if result.is_empty() and (old self).knows_of_freed_time() { @knows_of_freed_time() }
 
@@ -416,11 +551,20 @@ fn Simulator.keep_what_fits(
 
   lifted = @lift_reservations_before(horizon)
   killed = if has_outage { @kill_excess() } else { List<Int>() }
-  proof fits_until_horizon(@plan, @now, horizon)
-  @calendar.book(edit @plan, windows, @drained())
+  prove @is_within_capacity() by {
+    if has_outage { fits_until_horizon(@plan, @now, drained, horizon) }
+  }
+
+  @book_windows(windows, drained, horizon)
   spec left = @plan.holds
   dropped = @put_back(lifted)
   prove if killed.is_empty() and dropped.is_empty() { @plan.holds == old @plan.holds }
+  prove if killed.is_empty() and dropped.is_empty() and (old @plan).is_compressed(@now) {
+    @plan.is_compressed(@now)
+  } by {
+    stays_settled(old @plan, @plan, @now)
+  }
+
   prove every rank, hold in old @plan.holds {
     if hold is some(span) and @jobs[rank].state is :queued {
       @plan.was_put_back_if_it_fit(@running_holds(), rank, span)
@@ -432,6 +576,27 @@ fn Simulator.keep_what_fits(
   }
 
   killed + dropped
+}
+
+// R18. `drained` is from before the kills, which may have brought it forward.
+fn Simulator.book_windows(edit self, windows: [Int], drained: Int, horizon: Int) {
+  proved require drained >= @now and @is_drained_by(drained)
+  proved require @calendar.will_end_by(windows, drained, horizon)
+  proved require every rank, hold in @plan.holds {
+    if hold is some(span) { @jobs[rank].state is :running or span.start >= horizon }
+  }
+
+  claim @calendar.follows(old @calendar)
+  claim if (old self).is_within_capacity() { @is_within_capacity() }
+  claim every time: Int {
+    if time >= horizon {
+      @plan.out_of_service(time) == (old @plan).out_of_service(time)
+    }
+  }
+
+  end = @drained()
+  @calendar.book(edit @plan, windows, @now, end)
+  prove every time in end..horizon { @plan.windows.size == 0 or held(@plan.holds, time) == 0 }
 }
 
 // The holds by rank, without the reservations.
@@ -449,6 +614,10 @@ fn Simulator.put_back(edit self, lifted: [Reservation]) -> List<Int> {
   }
 
   claim if (old self).is_within_capacity() { @is_within_capacity() }
+  claim every rank in result {
+    any reservation in lifted { reservation.rank == rank }
+  }
+
   claim if result.is_empty() {
     every reservation in lifted { @plan.holds[reservation.rank] == reservation.hold }
   }
@@ -492,7 +661,10 @@ fn Simulator.lift_reservations_before(edit self, horizon: Int) -> List<Reservati
   claim every reservation in result { @is_lifted(reservation) }
   claim is_in_queue_order(result.map(reservation => reservation.rank))
   claim is_part_of(@plan.holds, old @plan.holds)
-  claim if (old @plan).is_within_capacity_from(horizon) { @plan.is_within_capacity_from(horizon) }
+  claim every time: Int {
+    if (old @plan).is_within_capacity(time) { @plan.is_within_capacity(time) }
+  }
+
   claim every rank, hold in @plan.holds {
     if hold is some(span) { @jobs[rank].state is :running or span.start >= horizon }
   }
@@ -556,6 +728,7 @@ fn Simulator.kill_excess(edit self) -> List<Int> {
 // time can give it an earlier one.
 fn Simulator.compress(edit self) {
   proved require @knows_of_freed_time()
+  claim @has_runs_of(old self)
   claim if (old self).is_within_capacity() { @is_within_capacity() }
   claim @plan.is_compressed(@now)
 
@@ -569,7 +742,7 @@ fn Simulator.compress(edit self) {
 
 // R11.
 fn Simulator.submit_jobs(edit self) {
-  claim @has_displacements_of(old self)
+  claim @has_displacements_of(old self) and @has_runs_of(old self)
   claim if (old self).is_within_capacity() { @is_within_capacity() }
   claim if (old self).plan.is_compressed(@now) { @plan.is_compressed(@now) }
 
@@ -594,6 +767,7 @@ fn Simulator.submit_jobs(edit self) {
 
 // R12.
 fn Simulator.start_jobs(edit self) {
+  claim @has_runs_of(old self)
   claim @has_promises_of(old self) and @has_displacements_of(old self)
 
   while @next_reservation() is some(next) and next.hold.start == @now {
@@ -602,13 +776,15 @@ fn Simulator.start_jobs(edit self) {
     _ = @queue.remove(rank)
     @jobs[rank].state = :running
     _ = @running.put((@now, rank), ())
-    @list_ends(rank)
+    if not @plan.windows.is_empty() { _ = @hold_ends.put((next.hold.end, rank), ()) }
+    _ = @ends.put((@end_time(rank), rank), ())
   }
 }
 
 // Queues a job that has no hold at its earliest fit, and returns that start.
 fn Simulator.reserve(edit self, rank: Int) -> Int {
   require 0 <= rank < @plan.holds.size, @plan.holds[rank] is none
+  require @jobs[rank].state is not :ended(_)
   proved require @jobs[rank].promised is none or @jobs[rank].displaced > 0
   claim if (old self).is_within_capacity() { @is_within_capacity() }
   claim if (old self).plan.is_compressed(@now) { @plan.is_compressed(@now) }
@@ -630,8 +806,9 @@ fn Simulator.stop(edit self, rank: Int) -> Int {
   claim if (old self).knows_of_freed_time() { @knows_of_freed_time() }
 
   hold = @plan.hold(rank)
-  @unlist_ends(rank)
+  _ = @ends.remove((@end_time(rank), rank))
   _ = @running.remove((hold.start, rank))
+  _ = @hold_ends.remove((hold.end, rank))
   @plan.set_hold(rank, none)
   if @now < hold.end {
     @has_freed_time = true
@@ -641,19 +818,6 @@ fn Simulator.stop(edit self, rank: Int) -> Int {
 
   hold.start
 }
-
-fn Simulator.list_ends(edit self, rank: Int) {
-  _ = @ends.put((@end_time(rank), rank), ())
-  if @has_windows() { _ = @hold_ends.put((@plan.hold(rank).end, rank), ()) }
-}
-
-fn Simulator.unlist_ends(edit self, rank: Int) {
-  _ = @ends.remove((@end_time(rank), rank))
-  if @has_windows() { _ = @hold_ends.remove((@plan.hold(rank).end, rank)) }
-}
-
-// Only windows need `hold_ends`, and keeping it would slow other replays by up to a fifth.
-fn Simulator.has_windows(self) -> Bool { not @plan.windows.is_empty() }
 
 // When a running job reaches its runtime or its current estimate.
 fn Simulator.end_time(self, rank: Int) -> Int {

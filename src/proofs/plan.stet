@@ -6,7 +6,7 @@ pub proof fn stays_settled(before: Plan, after: Plan, now: Int) {
   require after.cores == before.cores, after.holds.size == before.holds.size
   require every time: Int {
     if time >= now {
-      failed(after.outages, time) >= failed(before.outages, time)
+      after.out_of_service(time) >= before.out_of_service(time)
         and held(after.holds, time) >= held(before.holds, time)
     }
   }
@@ -28,19 +28,33 @@ pub proof fn held_at_most(a: [Span?], a_time: Int, b: [Span?], b_time: Int) {
 }
 
 // If all is within capacity now and from `horizon` on, and nothing starts in between, then all is
-// within capacity in between.
-pub proof fn fits_until_horizon(plan: Plan, now: Int, horizon: Int) {
+// within capacity in between. A window may start in between once the running jobs have `drained`.
+pub proof fn fits_until_horizon(plan: Plan, now: Int, drained: Int, horizon: Int) {
   require now < horizon
   require plan.is_within_capacity(now), plan.is_within_capacity_from(horizon)
   require every outage in plan.outages { outage.start <= now }
+  require every window in plan.windows {
+    if window is some(span) { span.start <= now or span.start >= drained }
+  }
+
   require every hold in plan.holds {
-    if hold is some(span) { span.start <= now or span.start >= horizon }
+    if hold is some(span) {
+      span.start >= horizon
+        or (span.start <= now and (plan.windows.size == 0 or span.end <= drained))
+    }
   }
 
   claim plan.is_within_capacity_from(now)
 
-  // Until the horizon, holds and outages can only end, so the load only falls.
-  prove every time in now..horizon { plan.is_within_capacity(time) }
+  // While any job runs, holds, outages and windows can only end, so the load only falls.
+  prove every time in now..horizon { plan.is_within_capacity(time) } by {
+    if plan.windows.size == 0 or time < drained {
+      held_at_most(plan.holds, time, plan.holds, now)
+      held_at_most(plan.windows, time, plan.windows, now)
+    } else {
+      prove held(plan.holds, time) == 0
+    }
+  }
 }
 
 // R9 comes out the same whether it lifts every reservation, which leaves the holds `running`, or
@@ -54,8 +68,10 @@ pub proof fn late_reservations_can_stay(
   rank: Int,
   hold: Span,
 ) {
-  require before.is_within_capacity_from(horizon)
-  require after.cores == before.cores, after.outages == before.outages
+  require every time: Int {
+    if time >= horizon { held(before.holds, time) <= after.capacity(time) }
+  }
+
   require is_part_of(running, left),
     is_part_of(left, before.holds),
     is_part_of(after.holds, before.holds)
