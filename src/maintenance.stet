@@ -31,8 +31,9 @@ pub type Calendar {
   claim is_heap(@starts.items(), is_sooner)
   claim every entry in @entries { entry.start >= entry.window.start }
 
-// Whether each of a plan's windows is at its latest booking, with its CORES and, unless it has had
-// a release, its DURATION. One that has yet to open is also listed where `lift` looks for it.
+// Whether each of a plan's windows is at its latest booking, with its CORES. It lasts its
+// DURATION, or has ended if it has had a release. One that has yet to open is also listed where
+// `lift` looks for it.
 pub spec fn Calendar.describes(self, windows: [Span?], now: Int) -> Bool {
   windows.size == @entries.size and every index, window in windows {
     if window is some(span) {
@@ -219,13 +220,7 @@ pub fn Calendar.book(edit self, edit plan: Plan, indexes: [Int], now: Int, drain
   }
 
   for index in indexes {
-    invariant @follows(old self)
     invariant every at, entry in @entries { entry.start <= max((old @entries)[at].start, drained) }
-    invariant every time: Int {
-      if (old self).will_end_by(indexes, drained, time) {
-        plan.out_of_service(time) == (old plan).out_of_service(time)
-      }
-    }
 
     @entries[index].start = plan.earliest_booking(@entries[index].span(), drained)
     @place(edit plan, index)

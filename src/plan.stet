@@ -336,7 +336,6 @@ pub fn Plan.put_back(edit self, lifted: [Reservation]) -> List<Span?> {
   for done, next in lifted {
     invariant @has_capacity_of(old self) and kept.size == done
     invariant every time: Int { held(@holds, time) == held(old @holds + kept, time) }
-    invariant @holds.size == old @holds.size
     invariant every rank, hold in @holds {
       hold == (old @holds)[rank]
         or any at in 0..done { lifted[at].rank == rank and kept[at] == hold }

@@ -47,14 +47,7 @@ pub proof fn fits_until_horizon(plan: Plan, now: Int, drained: Int, horizon: Int
   claim plan.is_within_capacity_from(now)
 
   // While any job runs, holds, outages and windows can only end, so the load only falls.
-  prove every time in now..horizon { plan.is_within_capacity(time) } by {
-    if plan.windows.size == 0 or time < drained {
-      held_at_most(plan.holds, time, plan.holds, now)
-      held_at_most(plan.windows, time, plan.windows, now)
-    } else {
-      prove held(plan.holds, time) == 0
-    }
-  }
+  prove every time in now..horizon { plan.is_within_capacity(time) }
 }
 
 // R9 comes out the same whether it lifts every reservation, which leaves the holds `running`, or
@@ -108,7 +101,6 @@ pub proof fn late_reservations_can_stay(
       if time < horizon { held(fewer, time) == held(more, time) }
     } by {
       held_at_most(fewer, time, more, time)
-      held_at_most(more, time, fewer, time)
     }
   }
 }
