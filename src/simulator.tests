@@ -165,6 +165,24 @@ fn small_workload_with_windows(seed: u64) -> Sample {
   sample
 }
 
+// Windows that compete for the few cores beside a long job, so that the order in which they book
+// matters. They're announced, and outages begin, within the same few seconds.
+fn contested_workload(seed: u64) -> Sample {
+  var rng = random.new(seed), sample = Sample(4)
+  sample.add_job(0, 1 + rng.below(2), 30, 10 + rng.below(30))
+  for _ in 0..3 {
+    sample.add_job(rng.below(6), 1 + rng.below(2), 1 + rng.below(8), 1 + rng.below(8))
+    sample.add_outage(1 + rng.below(5), 1, 1 + rng.below(10))
+  }
+
+  for _ in 0..7 {
+    time = 1 + rng.below(4)
+    _ = sample.add_window(time, time + rng.below(12), 1 + rng.below(2), 1 + rng.below(5))
+  }
+
+  sample
+}
+
 // A number from 1 to `limit`. It's often at or next to a tenth of the limit times a whole number,
 // so that even large numbers tie, or miss by one.
 fn draw(edit rng: random.Rng, limit: Int) -> Int {
@@ -214,7 +232,7 @@ fn large_workload(seed: u64, job_count: Int, window_count: Int = 0) -> Sample {
 }
 
 test "P6: both outputs match a model that steps through every second" (seed: u64) {
-  sample = each(small_workload(seed), small_workload_with_windows(seed))
+  sample = each(small_workload(seed), small_workload_with_windows(seed), contested_workload(seed))
   input = sample.input()
   var expected = sample.model(:every_second)
   while not expected.is_finished() {
@@ -306,7 +324,11 @@ test "P5: every job ends, and running jobs never use more than the capacity" (se
 }
 
 test "P7 and P8: only an outage kills a job or delays a window" (seed: u64) {
-  input = each(small_workload_with_windows(seed), large_workload(seed, 30, 10)).input()
+  input = each(
+    small_workload_with_windows(seed),
+    contested_workload(seed),
+    large_workload(seed, 30, 10),
+  ).input()
   var simulator = Simulator(input)
   while simulator.next_event() is some(now) {
     before = copy simulator
