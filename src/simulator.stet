@@ -298,7 +298,13 @@ fn Simulator.next_event(self) -> Int? {
     @starts.peek().map(start => start.0),
   ]
 
-  times.filter_map(time => time).min()
+  // A loop, since building a list of them for each step slows a replay by up to 3%.
+  var next: Int? = none
+  for due in times {
+    if due is some(time) { next = min(time, next else time) }
+  }
+
+  next
 }
 
 fn Simulator.run_through(edit self, time: Int) {
