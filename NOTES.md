@@ -1,7 +1,7 @@
 # Notes
 
 ## Open questions about the spec
-None.
+- How much slower is "much slower" for a window a week? A weekly stop of the whole machine takes a busy replay from 0.3 s to 1.2 s, since the drain makes its queue about six times as long. That's taken as the cost of a long queue, which has no time limit. README.md has more timings.
 
 ## Rules that must always hold
 1. My job is promised the earliest start at which it fits (P1).

@@ -14,14 +14,22 @@ Build it with `stet build`, which writes tmp/main. Its arguments are `[--plan T]
     a queued 7 17
     b running 2 7
 
+A maintenance window is announced ahead, and waits for running jobs instead of killing them.
+
+    $ printf 'cores 4\njob a 0 3 10 10\nwindow m 2 4 2 6\n' | tmp/main
+    a promised=0 start=0 end=10 wait=0 displaced=0 status=done
+    m window start=10 end=16 late=6 status=done
+    total jobs=1 makespan=10 mean_wait=0.00 utilization=75.00 lost=0
+
 ## What's proved
 
 Each proof is about the calls that return, so none rules out a panic.
 
 ### Planning
 
-The planning functions are in src/plan.stet. Each takes N, the outages and the holds as one `Plan`,
-and searches an index of them (src/timeline.stet) that is proved never to be out of date.
+The planning functions are in src/plan.stet. Each takes N, the outages, the windows and the holds as
+one `Plan`, and searches an index of them (src/timeline.stet) that is proved never to be out of
+date.
 
 - **P1, `earliest_fit`:** the job fits at the start that it's given, which isn't in the past, and at
   no earlier such start.
@@ -31,18 +39,28 @@ and searches an index of them (src/timeline.stet) that is proved never to be out
 - **R10, `compress`:** the passes come to an end, and then no queued job has an earlier fit.
 - **P3, `put_back`:** a reservation is kept, unchanged, exactly when it fits beside the plan's holds
   and those kept before it.
+- **R18, `earliest_booking`:** a window gets the least start, from its previous one on, at which it
+  leaves room for the plan's holds until a given time. That the simulator asks with the right
+  windows in place, and with the time at which the running jobs drain, is only tested.
 
 ### The simulation
 
-These hold for every workload, in src/simulator.stet.
+These hold for every workload, in src/simulator.stet and src/maintenance.stet.
 
 - **The promise:** a job's P is the start that it reserves when it's submitted, and that is its
   earliest fit. No later step changes it.
 - **P4:** a replay has one outcome for each job, in input order. A job with D equal to 0 starts
-  between its SUBMIT and its P. D only rises in a second at which an outage begins.
+  between its SUBMIT and its P. D only rises in a second at which an outage begins or a window
+  is announced.
 - **Part of P5:** after every step, the holds are within capacity from then on, and each is for its
   job's cores and current estimate. That capacity is the workload's N, less every outage that has
-  begun. That a job runs only during its hold is only tested.
+  begun and every window that has been booked. Such a window keeps its CORES, and its DURATION
+  unless it has had a release. That a job runs only during its hold is only tested.
+- **P7:** in a second at which no outage begins, no job is killed and no work is lost.
+- **P8:** a replay has one outcome for each window, in input order. A window never opens before its
+  START, or stays open for longer than its DURATION. Once it's booked, it only moves in a second at
+  which an outage begins, only later, and only before it has opened. That it's booked at its TIME,
+  and that a release ends the right window at the right second, is only tested.
 - **Compressing only after time is freed misses nothing:** after every step no reservation has an
   earlier fit, and a pass over such a plan moves nothing.
 - **Lifting only the reservations before a horizon changes nothing:** a repair keeps exactly those
@@ -50,8 +68,8 @@ These hold for every workload, in src/simulator.stet.
 
 ### Input and output
 
-- A workload that is accepted has no job or outage larger than the machine, and shortens only jobs
-  that it has.
+- A workload that is accepted has no job, outage or window larger than the machine. It shortens only
+  jobs that it has, and releases only windows that it has.
 - Nothing is printed unless the parser has accepted the input, and a rejected input exits 1. A run
   reports one error if it exits with a failure, and none otherwise. It exits 0 only if its output
   was written. Which inputs are rejected, and the error's words, are only tested.
@@ -64,21 +82,24 @@ The program panics, and prints no report, if one of these is broken.
 
 - Arguments and indexes are in range, and no arithmetic overflows.
 - Each step is for a later second than the one before.
-- Only a job with no hold reserves, only a running job is stopped, and the reservation that's next
-  to start is a current one.
-- Every job has ended when the events run out.
+- Only a job that has no hold and hasn't ended reserves, and only a running job is stopped. The
+  reservation that's next to start is a current one, and so is the running hold that's last to end.
+- A window is never booked while it has a booking, or after a release.
+- When the events run out, every job has ended, and every window was booked or has had a release.
 
 ## What's only tested
 
 - **P6, and the rest of P5.** That covers which seconds get a step, the order of the steps and of
   the queue, shortenings, ends, which jobs are killed, the order in which displaced jobs reserve,
-  the totals, and that every job ends. Both outputs are compared with the model in src/model.tests,
-  which takes none of the simulator's shortcuts:
-  - second by second, on random workloads of up to 8 cores and 27 records
-  - event by event, on random workloads of up to 25 jobs, with outages and shortenings, whose times,
-    cores and lengths go up to the spec's limits
-  - event by event, on three such workloads of 300 jobs, with at least 200 queued at once
-- **Inputs of 100,000 records.** test/largest.sh checks every line of output for five of them. They
+  the order in which windows book, their statuses, the totals, and that every job ends. Both outputs
+  are compared with the model in src/model.tests, which takes none of the simulator's shortcuts:
+  - second by second, on random workloads of up to 8 cores and 27 records, with and without up to 8
+    windows and their releases, and on ones in which 7 windows compete for the same spare cores
+  - event by event, on random workloads of up to 25 jobs, with outages, shortenings, windows and
+    releases, whose times, cores and lengths go up to the spec's limits
+  - event by event, on three such workloads of 300 jobs and no windows, with at least 200 queued at
+    once, and three of 150 jobs and 40 windows, with at least 100
+- **Inputs of 100,000 records.** test/largest.sh checks every line of output for eight of them. They
   are regular enough to work out by formula, so no irregular queue of over 300 jobs is compared.
 - **Reading the input.** Random workloads are written in random layouts, and have to read back the
   same. Errors and the command line are tested by examples. test/run.sh tries the built program on
@@ -105,5 +126,22 @@ mixed queue, few of those searches find one.
 | 1,000 jobs of random sizes queued at once, all ending early | 2.5 s |
 | 3,000 of those | 160 s |
 | 100,000 mixed records that arrive faster than the machine can run them | over 400 s |
+
+Windows cost little in themselves, but draining the machine makes the queue longer, and a window
+that displaces a job sets off R10 as an outage does.
+
+| Workload | Without windows | With |
+|-|-|-|
+| 92,000 mixed records, 4% busy, and an 8-hour stop each week for 108 years | 0.1 s | 0.2 s |
+| The same, 58% busy, over 7 years | 0.2 s | 0.4 s |
+| The same, 77% busy, where the stops make the mean wait six times as long | 0.3 s | 1.2 s |
+| The same, but each window takes a sixteenth of the cores | 0.3 s | 0.4 s |
+| 99,000 equal jobs queued at once, and a stop each week, all announced at 0 | 0.1 s | 0.1 s |
+| The same, each announced a week ahead | 0.1 s | 1.1 s |
+| The same, each announced a year ahead | 0.1 s | 3.2 s |
+
+An outage that takes more than the spare cores rebooks every window that starts before the running
+jobs have drained. So 5,000 such outages and 5,000 windows, all during one job, take 6 s, and that
+grows with their product.
 
 The whole input is held in memory, and a line needs 16 more bytes for each blank outside a comment.
