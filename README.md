@@ -54,8 +54,8 @@ These hold for every workload, in src/simulator.stet and src/maintenance.stet.
   is announced.
 - **Part of P5:** after every step, the holds are within capacity from then on, and each is for its
   job's cores and current estimate. That capacity is the workload's N, less every outage that has
-  begun and every window that has been booked. Such a window keeps its CORES, and its DURATION
-  unless it has had a release. That a job runs only during its hold is only tested.
+  begun and every window that is booked or open. Such a window keeps its CORES, and only a release
+  shortens or removes it. That a job runs only during its hold is only tested.
 - **P7:** in a second at which no outage begins, no job is killed and no work is lost.
 - **P8:** a replay has one outcome for each window, in input order. A window never opens before its
   START, or stays open for longer than its DURATION. Once it's booked, it only moves in a second at
