@@ -1,7 +1,7 @@
 # Notes
 
 ## Open questions about the spec
-- How much slower is "much slower" for a window a week? A weekly stop of the whole machine takes a busy replay from 0.3 s to 1.2 s, since the drain makes its queue about six times as long. That's taken as the cost of a long queue, which has no time limit. README.md has more timings.
+- What should an `extend` do if its time is already reserved for a queued job, or booked for a window? The ticket grants it in full, but that would overbook the machine or delay them, against rules 2, 4, 5 and 9. So the job gets only the time up to the clash, which may be none, with no error (R21). That's so even if the queued job could move later and still start by its P. Should an `extend` displace queued jobs instead, as a window does? Today it only can in a second when R9 applies anyway.
 
 ## Rules that must always hold
 1. My job is promised the earliest start at which it fits (P1).
@@ -13,6 +13,8 @@
 7. A faulty input gets one line of error, and no output.
 8. A window never kills my job. Jobs are killed only in a second when an outage begins (P7).
 9. My window never opens before its START. Once it's booked, it never moves earlier, and only an outage can delay it (P8).
+10. An `extend` never lowers my job's estimate, and never stops or restarts it (P9).
+11. Input without `extend` gives the same output as it did before that record was added, as fast.
 
 ## Other rules that a user would notice
 - A byte outside ASCII is ignored inside a comment. Anywhere else it's `syntax`, and so is a byte-order mark.
