@@ -78,6 +78,8 @@ test "the whole input is checked, even for a plan" with scenarios {
     ("cores 4\njob a 0 1 1 1\njob a 9 1 1 1\n", "line 3: duplicate"),
     ("cores 4\njob m 0 1 5 5\nwindow m 10 9 4 5\n", "line 3: range"),
     ("cores 4\nwindow m 0 9 4 5\njob a 0 1 5 5\nrelease 2 a\n", "line 4: unknown-window"),
+    ("cores 4\nwindow m 0 9 4 5\nextend 10 m 8\n", "line 3: unknown-job"),
+    ("cores 4\njob a 0 1 5 5\nextend 2 a 10000001\n", "line 3: range"),
   )
 
   expect run(each("", "--plan 0"), input) == failure(1, message)

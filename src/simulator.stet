@@ -6,7 +6,7 @@ import ./plan {
   Plan, Reservation, Span, failed, fits_until_horizon, held, is_in_queue_order, is_part_of,
   late_reservations_can_stay, stays_settled,
 }
-import ./workload { Job, Outage, Shortening, Workload }
+import ./workload { Job, Outage, NewEstimate, Workload }
 
 pub type Status = done | timeout
 
@@ -100,10 +100,10 @@ type Timed = (Int, Int)
 fn is_sooner(a: Timed, b: Timed) -> Bool { a < b }
 
 type Simulator {
-  jobs: List<Progress>,           // By rank, which is a job's place in queue order.
-  ranks: List<Int>,               // In input order.
-  shortenings: List<Shortening>,  // Those still to come, with the next one last.
-  outages: List<Outage>,          // Likewise.
+  jobs: List<Progress>,            // By rank, which is a job's place in queue order.
+  ranks: List<Int>,                // In input order.
+  shortenings: List<NewEstimate>,  // Those still to come, with the next one last.
+  outages: List<Outage>,           // Likewise.
   calendar: Calendar,
   plan: Plan,
   now: Int = -1,                                // The second of the latest step.

@@ -7,7 +7,7 @@ pub type Seconds = Int where 1 <= it <= 10_000_000
 pub type Cores = Int where 1 <= it <= 1_000_000
 
 pub data Job { id: Text, submit: Time, cores: Cores, estimate: Seconds, runtime: Seconds }
-pub data Shortening { time: Time, job_index: Size, estimate: Seconds }
+pub data NewEstimate { time: Time, job_index: Size, estimate: Seconds }
 pub data Outage { time: Time, cores: Cores, duration: Seconds }
 
 pub data Window { id: Text, time: Time, start: Time, cores: Cores, duration: Seconds }
@@ -19,7 +19,8 @@ pub data Release { time: Time, window_index: Size }
 pub data Workload {
   cores: Cores,
   jobs: List<Job> = [],
-  shortenings: List<Shortening> = [],
+  shortenings: List<NewEstimate> = [],
+  extensions: List<NewEstimate> = [],
   outages: List<Outage> = [],
   windows: List<Window> = [],
   releases: List<Release> = [],
@@ -31,6 +32,7 @@ pub spec fn Workload.is_runnable(self) -> Bool {
     and (every outage in @outages { outage.cores <= @cores })
     and (every window in @windows { window.cores <= @cores })
     and (every release in @releases { release.window_index < @windows.size })
+    and (every extension in @extensions { extension.job_index < @jobs.size })
     and every shortening in @shortenings { shortening.job_index < @jobs.size }
 }
 
@@ -55,6 +57,7 @@ type Record =
   | cores(count: Int)
   | job(id: Text, submit: Int, cores: Int, estimate: Int, runtime: Int)
   | shorten(time: Int, id: Text, estimate: Int)
+  | extend(time: Int, id: Text, estimate: Int)
   | outage(time: Int, cores: Int, duration: Int)
   | window(id: Text, time: Int, start: Int, cores: Int, duration: Int)
   | release(time: Int, id: Text)
@@ -128,11 +131,10 @@ fn Parser.add_line(edit self, line: [u8]) {
       @ids[id] = :job(workload.jobs.size)
       workload.jobs.push(job)
     }
-    :shorten(time, id, estimate) => workload.shortenings.push(Shortening {
-      time: to_time(time),
-      estimate: to_seconds(estimate),
-      job_index: if @ids.get(id) is some(:job(index)) { index } else { fail Fault.unknown_job },
-    })
+    :shorten(time, id, estimate) =>
+      workload.shortenings.push(to_new_estimate(time, @ids.get(id), estimate))
+    :extend(time, id, estimate) =>
+      workload.extensions.push(to_new_estimate(time, @ids.get(id), estimate))
     :outage(time, cores, duration) => workload.outages.push(Outage {
       time: to_time(time),
       cores: workload.to_share(cores),
@@ -182,6 +184,8 @@ fn parse_record(fields: [[u8]]) -> Record? {
     )
     ["shorten", time, id, estimate] =>
       :shorten(try parse_number(time), try parse_id(id), try parse_number(estimate))
+    ["extend", time, id, estimate] =>
+      :extend(try parse_number(time), try parse_id(id), try parse_number(estimate))
     ["fail", time, cores, duration] =>
       :outage(try parse_number(time), try parse_number(cores), try parse_number(duration))
     ["window", id, time, start, cores, duration] => :window(
@@ -207,6 +211,14 @@ fn parse_id(field: [u8]) -> Str? {
 fn to_time(number: Int) -> Time { Time.of(number) else fail Fault.range }
 fn to_seconds(number: Int) -> Seconds { Seconds.of(number) else fail Fault.range }
 fn to_cores(number: Int) -> Cores { Cores.of(number) else fail Fault.range }
+
+fn to_new_estimate(time: Int, named: Named?, estimate: Int) -> NewEstimate {
+  NewEstimate {
+    time: to_time(time),
+    estimate: to_seconds(estimate),
+    job_index: if named is some(:job(index)) { index } else { fail Fault.unknown_job },
+  }
+}
 
 // A count of this machine's cores.
 fn Workload.to_share(self, number: Int) -> Cores {

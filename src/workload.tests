@@ -15,7 +15,7 @@ test "blanks, comments, line ends and leading zeros" {
   expect parse(input) == Workload {
     cores: 4,
     jobs: [Job { id: "A_z-0.9", submit: 7, cores: 4, estimate: 9, runtime: 3 }],
-    shortenings: [Shortening { time: 0, job_index: 0, estimate: 1 }],
+    shortenings: [NewEstimate { time: 0, job_index: 0, estimate: 1 }],
     outages: [Outage { time: 4_000_000_000, cores: 1, duration: 10_000_000 }],
   }
 }
@@ -42,14 +42,14 @@ test "a workload reads back as it was written, in any layout" (
   for (time, size, length, runtime) in records {
     share = min(size, cores)
     job_count = expected.jobs.size
-    kind = rng.below(5)
+    kind = rng.below(6)
     if kind == 0 {
       expected.outages.push(Outage { time, cores: share, duration: length })
       text.add(write_line(edit rng, ["fail", "{zeros}{time}", "{share}", "{length}"]))
     } else if kind == 1 and job_count > 0 {
       job_index = rng.below(job_count)
       id = expected.jobs[job_index].id
-      expected.shortenings.push(Shortening { time, job_index, estimate: length })
+      expected.shortenings.push(NewEstimate { time, job_index, estimate: length })
       text.add(write_line(edit rng, ["shorten", "{time}", id, "{zeros}{length}"]))
     } else if kind == 2 {
       id = "w{expected.windows.size}"
@@ -61,6 +61,11 @@ test "a workload reads back as it was written, in any layout" (
       window_index = rng.below(expected.windows.size)
       expected.releases.push(Release { time, window_index })
       text.add(write_line(edit rng, ["release", "{zeros}{time}", "w{window_index}"]))
+    } else if kind == 4 and job_count > 0 {
+      job_index = rng.below(job_count)
+      id = expected.jobs[job_index].id
+      expected.extensions.push(NewEstimate { time, job_index, estimate: length })
+      text.add(write_line(edit rng, ["extend", "{zeros}{time}", id, "{length}"]))
     } else {
       // Some IDs differ only in case or in leading zeros, and some look like numbers.
       id = ["", "0", "job", "Job", "-", "._"][job_count % 6] + "{job_count / 6}"
@@ -100,6 +105,10 @@ test "syntax" {
     "release 0 m 1",
     "release m 0",
     "release 0 m!",
+    "extend 0 a",
+    "extend 0 a 1 1",
+    "extend 0 a! 1",
+    "extend 0 a +1",
   )
 
   expect third_line(line) == "line 3: syntax"
@@ -131,6 +140,9 @@ test "range" {
     "window m 0 0 1 0",
     "window m 0 0 1 10000001",
     "release 4000000001 m",
+    "extend 4000000001 a 1",
+    "extend 0 a 0",
+    "extend 0 a 10000001",
   )
 
   expect third_line(line) == "line 3: range"
@@ -167,6 +179,12 @@ test "a release names a window from an earlier line" {
   expect third_line("window m 5 5 1 1\nrelease 0 m\nrelease 4000000000 m") == "ok"
   expect third_line(each("release 0 a", "release 0 m\nwindow m 0 0 1 1"))
     == "line 3: unknown-window"
+}
+
+test "an extension names a job from an earlier line" {
+  expect third_line("extend 4000000000 a 10000000") == "ok"
+  expect third_line("extend 0 b 1\njob b 0 1 1 1") == "line 3: unknown-job"
+  expect third_line("extend 0 b 0") == "line 3: range"
 }
 
 test "a line with two faults gets the one that the spec lists first" {
