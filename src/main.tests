@@ -293,3 +293,81 @@ test "example: a release cancels a window or ends it early, unless it's done" wi
 
   expect run("", input) == success(output)
 }
+
+test "example: an extended job finishes, and later jobs plan around it" with scenarios {
+  input = "cores 4\njob a 0 4 10 14\nextend 6 a 20\njob b 7 2 5 5\n"
+  output = """
+    a promised=0 start=0 end=14 wait=0 displaced=0 status=done
+    b promised=20 start=14 end=19 wait=7 displaced=0 status=done
+    total jobs=2 makespan=19 mean_wait=3.50 utilization=86.84 lost=0
+    """
+
+  expect run("", input) == success(output)
+}
+
+test "example: an extension is in time until the estimate is up, and never lowers it"
+    with scenarios {
+  input = """
+    cores 4
+    job a 0 1 10 12
+    job b 0 1 10 12
+    job c 0 1 10 30
+    job d 0 1 10 30
+    extend 10 a 15
+    extend 11 b 15
+    extend 3 c 16
+    extend 3 c 12
+    extend 2 d 25
+    shorten 12 d 13
+    """
+
+  output = """
+    a promised=0 start=0 end=12 wait=0 displaced=0 status=done
+    b promised=0 start=0 end=10 wait=0 displaced=0 status=timeout
+    c promised=0 start=0 end=16 wait=0 displaced=0 status=timeout
+    d promised=0 start=0 end=13 wait=0 displaced=0 status=timeout
+    total jobs=4 makespan=16 mean_wait=0.00 utilization=79.69 lost=0
+    """
+
+  expect run("", input) == success(output)
+}
+
+test "example: only a running job is extended" with scenarios {
+  input = "cores 2\njob a 0 2 5 5\njob b 2 2 4 9\nextend 1 b 9\nextend 3 b 9\nextend 5 b 9\n"
+  output = """
+    a promised=0 start=0 end=5 wait=0 displaced=0 status=done
+    b promised=5 start=5 end=9 wait=3 displaced=0 status=timeout
+    total jobs=2 makespan=9 mean_wait=1.50 utilization=100.00 lost=0
+    """
+
+  expect run("", input) == success(output)
+}
+
+test "example: a plan shows an extension, which follows that second's shortening" with scenarios {
+  input = """
+    cores 4
+    job a 2 3 10 30
+    extend 5 a 18
+    shorten 5 a 4
+    window m 6 8 2 4
+    job b 7 4 3 3
+    """
+
+  output = """
+    a running 2 20
+    b queued 24 27
+    m booked 20 24
+    """
+
+  expect run("--plan 7", input) == success(output)
+}
+
+test "example: a killed job keeps its extension" with scenarios {
+  input = "cores 2\njob a 0 2 5 8\nextend 2 a 9\nfail 6 1 2\n"
+  output = """
+    a promised=0 start=8 end=16 wait=8 displaced=1 status=done
+    total jobs=1 makespan=16 mean_wait=8.00 utilization=50.00 lost=12
+    """
+
+  expect run("", input) == success(output)
+}

@@ -298,6 +298,16 @@ pub fn Plan.has_room_for(self, span: Span) -> Bool {
   @timeline.first_gap(room, span.end - span.start, span.start, span.end) == span.start
 }
 
+// R21: returns the first second of this span at which it doesn't fit beside all the holds, or else
+// its end.
+pub fn Plan.room_until(self, span: Span) -> Int {
+  require span.cores <= @cores
+  claim span.start <= result <= span.end and @fits(@holds, span.start, result, span.cores)
+  claim result == span.end or span.cores + held(@holds, result) > @capacity(result)
+
+  @timeline.gap_end(@cores - span.cores, span.start, span.end)
+}
+
 // Whether the outages, windows and holds at this second come to more cores than the machine has.
 pub fn Plan.is_overloaded(self, time: Int) -> Bool {
   claim result == (@out_of_service(time) + held(@holds, time) > @cores)

@@ -72,3 +72,12 @@ test "a reservation is put back beside those kept before it, and not those that 
   expect kept == [none, span(10, 20, 1), none]
   expect plan.holds == [span(0, 10, 2), none, span(10, 20, 1), none]
 }
+
+test "a span has room until the first second that is too full for it" {
+  plan = plan_with(4, [span(0, 10, 2), span(10, 15, 4), span(20, 25, 3)])
+  expect plan.room_until(span(3, each(10, 11, 99), 2)) == 10
+  expect plan.room_until(span(3, 9, 2)) == 9
+  expect plan.room_until(span(3, 9, 3)) == 3
+  expect plan.room_until(span(15, 99, 2)) == 20
+  expect plan.room_until(span(15, 99, 1)) == 99
+}

@@ -1,4 +1,4 @@
-// Replays a workload by R4 to R13 and R16 to R19, visiting only the seconds at which something
+// Replays a workload by R4 to R13 and R16 to R21, visiting only the seconds at which something
 // happens.
 import sorted { SortedMap }
 import ./maintenance { Calendar, WindowOutcome }
@@ -103,6 +103,7 @@ type Simulator {
   jobs: List<Progress>,            // By rank, which is a job's place in queue order.
   ranks: List<Int>,                // In input order.
   shortenings: List<NewEstimate>,  // Those still to come, with the next one last.
+  extensions: List<NewEstimate>,   // Likewise.
   outages: List<Outage>,           // Likewise.
   calendar: Calendar,
   plan: Plan,
@@ -281,6 +282,7 @@ fn Simulator.new(input: Workload) -> Simulator {
     }),
     ranks,
     shortenings: input.shortenings.sorted_by(shortening => -shortening.time),
+    extensions: input.extensions.sorted_by(extension => extension.time).reversed(),
     outages: input.outages.sorted_by(outage => -outage.time),
     calendar: Calendar(input.windows, input.releases),
     plan: Plan(input.cores, order.size, input.windows.size),
@@ -288,9 +290,10 @@ fn Simulator.new(input: Workload) -> Simulator {
 }
 
 fn Simulator.next_event(self) -> Int? {
-  times: [Int?; 7] = [
+  times: [Int?; 8] = [
     @shortenings.last()?.time,
     @calendar.next_release(),
+    @extensions.last()?.time,
     @ends.first().map(end => end.key.0),
     @outages.last()?.time,
     @calendar.next_announcement(),
@@ -359,6 +362,7 @@ fn Simulator.step(edit self, now: Int) {
   @now = now
   @shorten_jobs()
   @release_windows()
+  @extend_jobs()
   @end_jobs()
   outage_end = @begin_outages()
   announced = @announce_windows()
@@ -388,6 +392,12 @@ fn Simulator.shorten(edit self, rank: Int, estimate: Int) {
   claim if (old self).knows_of_freed_time() { @knows_of_freed_time() }
 
   if estimate >= @jobs[rank].estimate { return }
+  @set_estimate(rank, estimate)
+  if @plan.holds[rank] is not none { @has_freed_time = true }
+}
+
+// Resizes the job's hold too, whether or not it then fits.
+fn Simulator.set_estimate(edit self, rank: Int, estimate: Int) {
   is_running = @jobs[rank].state is :running
   if is_running { _ = @ends.remove((@end_time(rank), rank)) }
   @jobs[rank].estimate = estimate
@@ -399,7 +409,6 @@ fn Simulator.shorten(edit self, rank: Int, estimate: Int) {
   }
 
   if is_running { _ = @ends.put((@end_time(rank), rank), ()) }
-  @has_freed_time = true
 }
 
 // R17.
@@ -408,6 +417,29 @@ fn Simulator.release_windows(edit self) {
   claim if (old self).knows_of_freed_time() { @knows_of_freed_time() }
 
   if @calendar.release(edit @plan, @now) { @has_freed_time = true }
+}
+
+// R20.
+fn Simulator.extend_jobs(edit self) {
+  while @extensions.last() is some(extension) and extension.time == @now {
+    @extend(@ranks[extension.job_index], extension.estimate)
+    @extensions.pop()
+  }
+}
+
+// R21: gives a running job as much of this estimate as fits beside the plan's other holds.
+fn Simulator.extend(edit self, rank: Int, estimate: Int) {
+  added = @added_time(rank, estimate) else return
+  @set_estimate(rank, @plan.room_until(added) - @plan.hold(rank).start)
+}
+
+// What this estimate would add to a running job's hold, from now on.
+fn Simulator.added_time(self, rank: Int, estimate: Int) -> Span? {
+  if @jobs[rank].state is not :running { return none }
+  hold = @plan.hold(rank)
+  start = max(hold.end, @now)
+  end = hold.start + estimate
+  if start < end { Span { ..hold, start, end } } else { none }
 }
 
 // R7.

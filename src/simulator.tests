@@ -86,6 +86,36 @@ test "a window that is released as it's announced displaces nobody" {
   expect window_times(input) == [none]
 }
 
+test "an extension stops at a reservation that needs its cores" {
+  input = "cores 2\njob a 0 1 5 30\njob b 0 1 9 9\nextend {each(2, 5)} a 40\n"
+  expect times(input + "job c 1 2 3 3") == [(0, 0, 9), (0, 0, 9), (9, 9, 12)]
+  expect times(input + "job c 1 1 3 3") == [(0, 0, 5), (0, 0, 9), (5, 5, 8)]
+}
+
+test "an extension stops at a booked window that needs its cores, unless that is released" {
+  input = "cores 2\njob a 0 1 5 30\nextend 3 a 20\n"
+  expect times(input + "window m 1 8 2 2") == [(0, 0, 8)]
+  expect window_times(input + "window m 1 8 2 2") == [(8, 10)]
+  expect times(input + each("window m 1 8 1 2", "window m 1 8 2 2\nrelease 3 m")) == [(0, 0, 20)]
+}
+
+test "an extension comes before that second's announcements and submissions" {
+  input = "cores 1\njob a 0 1 5 30\nwindow m 3 5 1 2\njob b 3 1 1 1\nextend 3 a 20"
+  expect times(input) == [(0, 0, 20), (22, 22, 23)]
+  expect window_times(input) == [(20, 22)]
+}
+
+test "extensions that compete for a spare core get it in input order" {
+  input = "cores 3\njob a 0 1 5 30\njob b 0 1 5 30\nwindow m 1 8 2 2\n"
+  expect times(input + "extend 3 a 20\nextend 3 b 20") == [(0, 0, 20), (0, 0, 8)]
+  expect times(input + "extend 3 b 20\nextend 3 a 20") == [(0, 0, 8), (0, 0, 20)]
+}
+
+test "an extension saves a job that was shortened into the past" {
+  expect times("cores 1\njob a 0 1 9 30\nextend 7 a 8\nshorten 7 a 1") == [(0, 0, 8)]
+  expect times("cores 1\njob a 0 1 9 30\nextend 7 a {each(3, 7)}\nshorten 7 a 1") == [(0, 0, 7)]
+}
+
 // A workload as the program reads it, and as the model does.
 type Sample { cores: Int, text: Text, records: List<Record> = [], job_count: Int = 0 }
 

@@ -65,6 +65,15 @@ pub fn Timeline.first_gap(self, room: Int, length: Int, earliest: Int, latest: I
   min(@steps.skip_full(@steps.last + 1, room, length, earliest, latest), latest)
 }
 
+// Returns the first second of start..end at which the load is over `room`, or else `end`.
+pub fn Timeline.gap_end(self, room: Int, start: Int, end: Int) -> Int {
+  require room >= 0, start <= end
+  claim start <= result <= end and @stays_within(room, start, result)
+  claim result == end or @load(result) > room
+
+  min(@steps.first_full(@steps.last + 1, room, start) else end, end)
+}
+
 // The sum of the steps at or before `time`.
 spec fn Steps.sum_to(self, time: Int) -> Int {
   claim if time < @first { result == 0 } else { @low <= result <= @high }
@@ -154,4 +163,19 @@ fn Steps.skip_full(self, until: Int, room: Int, length: Int, start: Int, latest:
   halves = @halves else panic("a single step is either free or full")
   next = halves.early.skip_full(halves.late.first, room, length, start, latest)
   halves.late.skip_full(until, room - halves.early.total, length, next, latest)
+}
+
+// The first second of @first..until, from `start` on, that is over `room`. `until` and `room` are
+// as in `skip_full`.
+fn Steps.first_full(self, until: Int, room: Int, start: Int) -> Int? {
+  proved require @last < until
+  claim not @exceeds(room, max(start, @first), result else until)
+  claim if result is some(time) { max(start, @first) <= time < until and @sum_to(time) > room }
+
+  if until <= start or @high <= room { return none }
+  if @low > room { return max(start, @first) }
+
+  halves = @halves else panic("a single step is either free or full")
+  halves.early.first_full(halves.late.first, room, start)
+    else halves.late.first_full(until, room - halves.early.total, start)
 }
