@@ -9,6 +9,7 @@ pub type Pace = every_second | skipping
 pub type Record =
   | job(id: Text, submit: Int, cores: Int, estimate: Int, runtime: Int)
   | shorten(time: Int, id: Text, estimate: Int)
+  | extend(time: Int, id: Text, estimate: Int)
   | outage(time: Int, cores: Int, duration: Int)
   | window(id: Text, time: Int, start: Int, cores: Int, duration: Int)
   | release(time: Int, id: Text)
@@ -85,17 +86,21 @@ pub fn Model.capacity(self, second: Int) -> Int {
 
 fn Model.fits(self, index: Int, start: Int) -> Bool {
   for second in start..start + @jobs[index].estimate {
-    var used = @jobs[index].cores
-    for at, other in @jobs {
-      if at != index and other.has_hold and other.start <= second < other.start + other.estimate {
-        used += other.cores
-      }
-    }
-
-    if used > @capacity(second) { return false }
+    if not @fits_at(index, second) { return false }
   }
 
   true
+}
+
+fn Model.fits_at(self, index: Int, second: Int) -> Bool {
+  var used = @jobs[index].cores
+  for at, other in @jobs {
+    if at != index and other.has_hold and other.start <= second < other.start + other.estimate {
+      used += other.cores
+    }
+  }
+
+  used <= @capacity(second)
 }
 
 fn Model.reserve(edit self, index: Int) {
@@ -149,7 +154,7 @@ pub fn Model.next_second(self) -> Int {
   for record in @records {
     due.push(match record {
       :job(_, time, _, _, _) | :shorten(time, _, _) | :outage(time, _, _) => time
-      :window(_, time, _, _, _) | :release(time, _) => time
+      :window(_, time, _, _, _) | :release(time, _) | :extend(time, _, _) => time
     })
   }
 
@@ -179,6 +184,7 @@ pub fn Model.step(edit self) {
   @now = @next_second()
   @shorten()
   @release()
+  @extend()
   @end()
   has_new_outage = @learn_outages()
   for edit window in @windows {
@@ -254,13 +260,14 @@ fn Model.first_clash(self, window: Window) -> Int? {
   none
 }
 
-// The next second at which an outage, a window or a job's hold may begin or end.
+// The next second at which an outage, a window or a job's hold may begin or end. If there's none,
+// it's later than any that matters.
 fn Model.next_change(self, second: Int) -> Int {
   times = @known_outages.map(((_, end)) => end)
     + @windows.flat_map(window => [window.start, window.start + window.duration])
-    + @jobs.map(job => job.start + job.estimate)
+    + @jobs.flat_map(job => [job.start, job.start + job.estimate])
 
-  times.filter(time => time > second).min() else panic("the window itself ends later")
+  times.filter(time => time > second).min() else Int.max_value()
 }
 
 fn Model.shorten(edit self) {
@@ -271,6 +278,33 @@ fn Model.shorten(edit self) {
       }
     }
   }
+}
+
+fn Model.extend(edit self) {
+  for (index, estimate) in @extensions() {
+    job = copy @jobs[index]
+    end = @room_until(index, max(job.start + job.estimate, @now), job.start + estimate)
+    @jobs[index].estimate = max(job.estimate, end - job.start)
+  }
+}
+
+// The running job and the new estimate of each of this second's extensions.
+fn Model.extensions(self) -> List<(Int, Int)> {
+  @records.filter_map(record => {
+    :extend(time, id, estimate) = record else return none
+    if time != @now { return none }
+    (try @jobs.find_where(job => job.id == id and job.state is :running), estimate)
+  })
+}
+
+// The first second of start..end at which a job doesn't fit beside the other holds, or else `end`.
+fn Model.room_until(self, index: Int, start: Int, end: Int) -> Int {
+  var second = start
+  while second < end and @fits_at(index, second) {
+    second = if @pace is :skipping { @next_change(second) } else { second + 1 }
+  }
+
+  min(second, end)
 }
 
 fn Model.end(edit self) {

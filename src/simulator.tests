@@ -135,6 +135,11 @@ fn Sample.add_shortening(edit self, time: Int, job: Int, estimate: Int) {
   @records.push(:shorten(time, "j{job}", estimate))
 }
 
+fn Sample.add_extension(edit self, time: Int, job: Int, estimate: Int) {
+  @text.add("extend {time} j{job} {estimate}\n")
+  @records.push(:extend(time, "j{job}", estimate))
+}
+
 fn Sample.add_outage(edit self, time: Int, cores: Int, duration: Int) {
   @text.add("fail {time} {cores} {duration}\n")
   @records.push(:outage(time, cores, duration))
@@ -261,8 +266,63 @@ fn large_workload(seed: u64, job_count: Int, window_count: Int = 0) -> Sample {
   sample
 }
 
+// Adds extensions, one at a time. Most are for a job that the workload so far has running, and come
+// in a second when something else happens too.
+fn with_extensions(take sample: Sample, seed: u64, count: Int) -> Sample {
+  var rng = random.new(seed +% 1)
+  for _ in 0..count {
+    input = sample.input()
+    runs = replay(input).outcomes.map(outcome => outcome.run)
+    if runs.is_empty() { break }
+
+    events = runs.flat_map(run => [run.start, (run.start + run.end) / 2, run.end])
+      + (input.shortenings + input.extensions).map(change => Int(change.time))
+      + input.outages.map(outage => Int(outage.time))
+      + input.windows.map(window => Int(window.time))
+      + input.releases.map(release => Int(release.time))
+
+    time = min(events[rng.below(events.size)], 4_000_000_000)
+    jobs = List.filled_by(runs.size, job => job)
+    running = jobs.filter(job => runs[job].start < time <= runs[job].end)
+    choices = if running.is_empty() or rng.below(6) == 0 { jobs } else { running }
+    job = choices[rng.below(choices.size)]
+    sample.add_extension(time, job, draw(edit rng, min(4 * input.jobs[job].estimate, 10_000_000)))
+  }
+
+  sample
+}
+
+// Several narrow jobs run at once and many end early, so freed time often meets an extension.
+fn narrow_workload(seed: u64) -> Sample {
+  var rng = random.new(seed), sample = Sample(5)
+  for _ in 0..4 + rng.below(6) {
+    sample.add_job(rng.below(4), 1 + rng.below(2), 1 + rng.below(10), 1 + rng.below(12))
+  }
+
+  sample
+}
+
+fn small_workload_with_extensions(seed: u64) -> Sample {
+  sample = each(
+    small_workload(seed),
+    small_workload_with_windows(seed),
+    contested_workload(seed),
+    narrow_workload(seed),
+  )
+
+  with_extensions(sample, seed, 1 + Int(seed % 12))
+}
+
 test "P6: both outputs match a model that steps through every second" (seed: u64) {
   sample = each(small_workload(seed), small_workload_with_windows(seed), contested_workload(seed))
+  compare_every_second(sample)
+}
+
+test "P6: so do workloads with extensions" (seed: u64) {
+  compare_every_second(small_workload_with_extensions(seed))
+}
+
+fn compare_every_second(sample: Sample) {
   input = sample.input()
   var expected = sample.model(:every_second)
   while not expected.is_finished() {
@@ -309,6 +369,11 @@ test "windows at large times match the model" (seed: u64) {
   _ = compare_with_model(large_workload(seed, 1 + Int(seed % 25), 1 + Int(seed % 7)))
 }
 
+test "extensions at large times match the model" (seed: u64) {
+  sample = large_workload(seed, 1 + Int(seed % 25), Int(seed % 7))
+  _ = compare_with_model(with_extensions(sample, seed, 12))
+}
+
 test "a long queue with windows matches the model" {
   set_time_limit(120s)
   expect compare_with_model(large_workload(u64(each(0..3)), 150, 40)) >= 100
@@ -322,12 +387,13 @@ test "a long queue matches the model" {
 test "P4: a job that was never displaced starts between its submission and its promise" (
   seed: u64,
 ) {
-  input = each(
+  sample = each(
     small_workload(seed),
     small_workload_with_windows(seed),
     large_workload(seed, 60, each(0, 15)),
-  ).input()
+  )
 
+  input = with_extensions(sample, seed, each(0, 4)).input()
   for outcome in replay(input).outcomes {
     if outcome.displaced == 0 {
       expect outcome.job.submit <= outcome.run.start <= outcome.promised
@@ -336,7 +402,8 @@ test "P4: a job that was never displaced starts between its submission and its p
 }
 
 test "P5: every job ends, and running jobs never use more than the capacity" (seed: u64) {
-  input = each(small_workload(seed), small_workload_with_windows(seed)).input()
+  sample = each(small_workload(seed), small_workload_with_windows(seed))
+  input = with_extensions(sample, seed, each(0, 8)).input()
   windows = replay(input).windows.filter_map(outcome => outcome.span)
   var simulator = Simulator(input), now = 0
   while simulator.next_event() is some(next) {
@@ -354,11 +421,10 @@ test "P5: every job ends, and running jobs never use more than the capacity" (se
 }
 
 test "P7 and P8: only an outage kills a job or delays a window" (seed: u64) {
-  input = each(
-    small_workload_with_windows(seed),
-    contested_workload(seed),
-    large_workload(seed, 30, 10),
-  ).input()
+  sample =
+    each(small_workload_with_windows(seed), contested_workload(seed), large_workload(seed, 30, 10))
+
+  input = with_extensions(sample, seed, each(0, 8)).input()
   var simulator = Simulator(input)
   while simulator.next_event() is some(now) {
     before = copy simulator
@@ -379,6 +445,36 @@ test "P7 and P8: only an outage kills a job or delays a window" (seed: u64) {
       expect span.start >= input.windows[index].start
       if before.plan.windows[index] is some(booked) {
         expect span.start == booked.start or (has_outage and span.start > booked.start >= now)
+      }
+    }
+  }
+}
+
+test "P9: an extension never lowers an estimate, or stops or restarts its job" (seed: u64) {
+  input = small_workload_with_extensions(seed).input()
+  var simulator = Simulator(input)
+  while simulator.next_event() is some(now) {
+    before = copy simulator
+    simulator.step(now)
+    has_outage = input.outages.any(outage => outage.time == now)
+    for index, rank in simulator.ranks {
+      var unextended = before.jobs[rank].estimate
+      for shortening in input.shortenings {
+        if shortening.time == now and shortening.job_index == index {
+          unextended = min(unextended, shortening.estimate)
+        }
+      }
+
+      job = simulator.jobs[rank]
+      if before.jobs[rank].state is not :running {
+        expect job.estimate == unextended
+        continue
+      }
+
+      expect job.estimate >= unextended
+      start = before.plan.hold(rank).start
+      if now - start < min(unextended, job.job.runtime) and not has_outage {
+        expect job.state is :running and simulator.plan.hold(rank).start == start
       }
     }
   }
