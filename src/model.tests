@@ -281,10 +281,50 @@ fn Model.shorten(edit self) {
 }
 
 fn Model.extend(edit self) {
+  if @extensions().is_empty() { return }
+
+  for edit job in @jobs {
+    if job.state is :running and @now - job.start >= job.runtime { job.has_hold = false }
+  }
+
+  if not @will_repair() { @make_way() }
   for (index, estimate) in @extensions() {
     job = copy @jobs[index]
     end = @room_until(index, max(job.start + job.estimate, @now), job.start + estimate)
     @jobs[index].estimate = max(job.estimate, end - job.start)
+  }
+}
+
+fn Model.will_repair(self) -> Bool {
+  @records.any(record => record is :outage(time, _, _) and time == @now)
+    or @windows.any(window => window.state is :unknown and window.time == @now)
+}
+
+fn Model.extend_in_full(edit self) {
+  for (index, estimate) in @extensions() {
+    @jobs[index].estimate = max(@jobs[index].estimate, estimate)
+  }
+}
+
+fn Model.make_way(edit self) {
+  estimates = @jobs.map(job => job.estimate)
+  @extend_in_full()
+  loop {
+    before = @jobs.map(job => job.start)
+    for index in @in_queue_order(:queued) { @move_earlier(index) }
+    if @jobs.map(job => job.start) == before { break }
+  }
+
+  for index, estimate in estimates { @jobs[index].estimate = estimate }
+}
+
+// The job only needs room before its old start.
+fn Model.move_earlier(edit self, index: Int) {
+  var start = @now
+  while start < @jobs[index].start {
+    end = min(start + @jobs[index].estimate, @jobs[index].start)
+    if @room_until(index, start, end) == end { @jobs[index].start = start }
+    start = if @pace is :skipping { @next_change(start) } else { start + 1 }
   }
 }
 

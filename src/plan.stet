@@ -145,6 +145,11 @@ pub fn Plan.add_outage(edit self, outage: Span) {
   @timeline.add(outage.start, outage.end, outage.cores)
 }
 
+fn Plan.remove_last_outage(edit self) {
+  outage = @outages.pop() else panic("an outage was added")
+  @timeline.add(outage.start, outage.end, -outage.cores)
+}
+
 // Replaces or removes a window's seconds, whether or not the holds still fit.
 pub fn Plan.set_window(edit self, index: Int, window: Span?) {
   require 0 <= index < @windows.size
@@ -211,6 +216,14 @@ pub fn Plan.compress(edit self, now: Int, queue: [Int]) {
 
     if not @compress_once(now, queue) { return }
   }
+}
+
+// R21: compresses as if the spans in `wanted` were taken, whether or not they fit.
+pub fn Plan.compress_around(edit self, now: Int, queue: [Int], wanted: [Span]) {
+  known = @outages.size
+  for span in wanted { @add_outage(span) }
+  @compress(now, queue)
+  while @outages.size > known { @remove_last_outage() }
 }
 
 // P2: one pass of R10 over the reservations of the jobs in `queue`. Returns whether any moved.

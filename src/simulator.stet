@@ -419,12 +419,36 @@ fn Simulator.release_windows(edit self) {
   if @calendar.release(edit @plan, @now) { @has_freed_time = true }
 }
 
-// R20.
+// R20 and R21.
 fn Simulator.extend_jobs(edit self) {
+  var due = List<NewEstimate>()
   while @extensions.last() is some(extension) and extension.time == @now {
-    @extend(@ranks[extension.job_index], extension.estimate)
+    due.push(extension)
     @extensions.pop()
   }
+
+  if due.is_empty() { return }
+
+  @end_done_jobs()
+  wanted = @wanted_time(due)
+  if @has_freed_time and not wanted.is_empty() and not @will_repair() { @compress_around(wanted) }
+  for extension in due { @extend(@ranks[extension.job_index], extension.estimate) }
+}
+
+// Whether R9 applies later in this second.
+fn Simulator.will_repair(self) -> Bool {
+  @outages.last()?.time == @now or @calendar.has_new_window(@now)
+}
+
+// What these extensions would add to the holds, if each were granted in full.
+fn Simulator.wanted_time(self, extensions: [NewEstimate]) -> List<Span> {
+  var longest = Map<Int, Int>()
+  for extension in extensions {
+    edit estimate = longest.get_or_insert(@ranks[extension.job_index], 0)
+    estimate = max(estimate, extension.estimate)
+  }
+
+  longest.filter_map((rank, estimate) => @added_time(rank, estimate))
 }
 
 // R21: gives a running job as much of this estimate as fits beside the plan's other holds.
@@ -449,11 +473,26 @@ fn Simulator.end_jobs(edit self) {
   claim if (old self).is_within_capacity() { @is_within_capacity() }
   claim if (old self).knows_of_freed_time() { @knows_of_freed_time() }
 
-  while @ends.first()?.key is some((time, rank)) and time <= @now {
-    start = @stop(rank)
-    status: Status = if @now - start >= @jobs[rank].job.runtime { :done } else { :timeout }
-    @jobs[rank].state = :ended(Run { start, end: @now, status })
+  while @ends.first()?.key is some((time, rank)) and time <= @now { @end(rank) }
+}
+
+// The part of R7 that no extension can change, so it can come first and free their cores.
+fn Simulator.end_done_jobs(edit self) {
+  ending = @ends.iter().less_than((@now + 1, 0)).map((end, _) => end.1)
+  for rank in ending {
+    if @is_done(rank) { @end(rank) }
   }
+}
+
+fn Simulator.end(edit self, rank: Int) {
+  status: Status = if @is_done(rank) { :done } else { :timeout }
+  start = @stop(rank)
+  @jobs[rank].state = :ended(Run { start, end: @now, status })
+}
+
+// Whether a running job has had its runtime.
+fn Simulator.is_done(self, rank: Int) -> Bool {
+  @now - @plan.hold(rank).start >= @jobs[rank].job.runtime
 }
 
 // Adds this second's outages to the plan. Returns a time from which the holds are still within
@@ -772,10 +811,15 @@ fn Simulator.compress(edit self) {
 
   if not @has_freed_time { return }
 
-  queue = @queue.keys()
-  @plan.compress(@now, queue)
-  @starts = Heap.of(queue.map(rank => (@plan.hold(rank).start, rank)), is_sooner)
+  @compress_around([])
   @has_freed_time = false
+}
+
+// R10's passes, which move no job into the time that extensions want.
+fn Simulator.compress_around(edit self, wanted: [Span]) {
+  queue = @queue.keys()
+  @plan.compress_around(@now, queue, wanted)
+  @starts = Heap.of(queue.map(rank => (@plan.hold(rank).start, rank)), is_sooner)
 }
 
 // R11.

@@ -116,6 +116,25 @@ test "an extension saves a job that was shortened into the past" {
   expect times("cores 1\njob a 0 1 9 30\nextend 7 a {each(3, 7)}\nshorten 7 a 1") == [(0, 0, 7)]
 }
 
+test "an extension can use the cores of a job that is done in that second" {
+  input = "cores 2\njob a 0 1 5 30\njob b 0 1 20 5\njob c 1 1 3 3\nextend 5 b 30\nextend 5 a 12"
+  expect times(input) == [(0, 0, 12), (0, 0, 5), (5, 5, 8)]
+}
+
+test "reservations that move up in that second make way for an extension" {
+  input = "cores 2\njob a 0 1 10 30\njob b 0 1 10 5\njob c 0 1 2 2\njob d 0 1 2 2\njob e 0 2 3 3\n"
+  expect times(input + "extend 5 a {each(12, 20)}")
+    == [(0, 0, 12), (0, 0, 5), (10, 5, 7), (10, 7, 9), (12, 12, 15)]
+}
+
+test "an extension doesn't bring R10 ahead of that second's repair" {
+  input = "cores 3\njob a 0 1 9 9\njob b 0 2 20 5\njob c 0 2 4 4\n"
+    + each("fail 5 1 2", "window m 5 5 1 2")
+
+  outcome = replay(workload.parse(input + "\nextend 5 a 12")).outcomes[2]
+  expect (outcome.run.start, outcome.displaced) == (7, 0)
+}
+
 // A workload as the program reads it, and as the model does.
 type Sample { cores: Int, text: Text, records: List<Record> = [], job_count: Int = 0 }
 
