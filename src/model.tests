@@ -186,6 +186,25 @@ pub fn Model.step(edit self) {
   @release()
   @extend()
   @end()
+  _ = @finish_step()
+}
+
+// A step without R21, in which every extension is granted in full. Returns false if that takes a
+// booked window's cores, or has R10 move a reservation later.
+pub fn Model.step_without_limit(edit self) -> Bool {
+  @now = @next_second()
+  @shorten()
+  @release()
+  @extend_in_full()
+  @end()
+  keeps_windows =
+    @windows.all(window => window.state is not :booked or @first_clash(window) is none)
+  keeps_reservations = @finish_step()
+  keeps_windows and keeps_reservations
+}
+
+// From R8 on. Returns false if R10 moved a reservation later.
+fn Model.finish_step(edit self) -> Bool {
   has_new_outage = @learn_outages()
   for edit window in @windows {
     if window.state is :booked { window.state = :lifted }  // Before R8, which doesn't count them.
@@ -194,7 +213,7 @@ pub fn Model.step(edit self) {
   @kill()
   has_new_window = @book()
   if has_new_outage or has_new_window { @repair() }
-  @compress()
+  keeps_reservations = @compress()
   @submit()
   for index in @in_queue_order(:queued) {
     if @jobs[index].start == @now { @jobs[index].state = :running }
@@ -203,6 +222,8 @@ pub fn Model.step(edit self) {
   for edit window in @windows {
     if window.state is :booked and window.start == @now { window.state = :open }
   }
+
+  keeps_reservations
 }
 
 fn Model.release(edit self) {
@@ -288,11 +309,15 @@ fn Model.extend(edit self) {
   }
 
   if not @will_repair() { @make_way() }
+  queue = @in_queue_order(:queued)
+  for index in queue { @jobs[index].has_hold = not @will_repair() }
   for (index, estimate) in @extensions() {
     job = copy @jobs[index]
     end = @room_until(index, max(job.start + job.estimate, @now), job.start + estimate)
     @jobs[index].estimate = max(job.estimate, end - job.start)
   }
+
+  for index in queue { @jobs[index].has_hold = true }
 }
 
 fn Model.will_repair(self) -> Bool {
@@ -401,11 +426,16 @@ fn Model.repair(edit self) {
   }
 }
 
-fn Model.compress(edit self) {
+fn Model.compress(edit self) -> Bool {
+  var keeps_reservations = true
   loop {
     before = @jobs.map(job => job.start)
-    for index in @in_queue_order(:queued) { @reserve(index) }
-    if @jobs.map(job => job.start) == before { return }
+    for index in @in_queue_order(:queued) {
+      @reserve(index)
+      if @jobs[index].start > before[index] { keeps_reservations = false }
+    }
+
+    if @jobs.map(job => job.start) == before { return keeps_reservations }
   }
 }
 

@@ -362,11 +362,14 @@ fn Simulator.step(edit self, now: Int) {
   @now = now
   @shorten_jobs()
   @release_windows()
-  @extend_jobs()
+  extension_end = @extend_jobs()
   @end_jobs()
   outage_end = @begin_outages()
   announced = @announce_windows()
-  if outage_end is not none or not announced.is_empty() { @repair(outage_end, announced) }
+  if extension_end is not none or outage_end is not none or not announced.is_empty() {
+    @repair(extension_end, outage_end, announced)
+  }
+
   @compress()
   @submit_jobs()
   @start_jobs()
@@ -419,20 +422,42 @@ fn Simulator.release_windows(edit self) {
   if @calendar.release(edit @plan, @now) { @has_freed_time = true }
 }
 
-// R20 and R21.
-fn Simulator.extend_jobs(edit self) {
+// R20 and R21. If it leaves reservations for R9 to repair, it returns a time from which the holds
+// are still within capacity.
+fn Simulator.extend_jobs(edit self) -> Int? {
   var due = List<NewEstimate>()
   while @extensions.last() is some(extension) and extension.time == @now {
     due.push(extension)
     @extensions.pop()
   }
 
-  if due.is_empty() { return }
+  if due.is_empty() { return none }
 
   @end_done_jobs()
   wanted = @wanted_time(due)
-  if @has_freed_time and not wanted.is_empty() and not @will_repair() { @compress_around(wanted) }
-  for extension in due { @extend(@ranks[extension.job_index], extension.estimate) }
+  horizon = try wanted.map(span => span.end).max()
+  if @will_repair() {
+    @extend_over_reservations(due, horizon)
+    return horizon
+  }
+
+  if @has_freed_time { @compress_around(wanted) }
+  @extend_each(due)
+  none
+}
+
+// Only the running jobs and the capacity limit these extensions, which end by `horizon`.
+fn Simulator.extend_over_reservations(edit self, extensions: [NewEstimate], horizon: Int) {
+  lifted = @lift_reservations_before(horizon)
+  @extend_each(extensions)
+  for reservation in lifted {
+    @plan.set_hold(reservation.rank, reservation.hold)
+    @starts.push((reservation.hold.start, reservation.rank), is_sooner)
+  }
+}
+
+fn Simulator.extend_each(edit self, extensions: [NewEstimate]) {
+  for extension in extensions { @extend(@ranks[extension.job_index], extension.estimate) }
 }
 
 // Whether R9 applies later in this second.
@@ -539,9 +564,9 @@ fn Simulator.announce_windows(edit self) -> List<Int> {
   unbooked
 }
 
-// R8, R18 and R9. `outage_end` is the result of `begin_outages`, and the windows in `announced`
-// have yet to be booked.
-fn Simulator.repair(edit self, outage_end: Int?, announced: [Int]) {
+// R8, R18 and R9. The two ends are the results of `extend_jobs` and `begin_outages`, and the
+// windows in `announced` have yet to be booked.
+fn Simulator.repair(edit self, extension_end: Int?, outage_end: Int?, announced: [Int]) {
   proved require @plan.is_within_capacity_from(outage_end else @now)
   proved require if outage_end is some(end) { end > @now }
   claim if outage_end is none { @has_runs_of(old self) }
@@ -561,7 +586,8 @@ fn Simulator.repair(edit self, outage_end: Int?, announced: [Int]) {
   has_outage = outage_end is not none
   drained = @drained()
   windows = if has_outage { @lift_windows(drained) + announced } else { copy announced }
-  horizon = @calendar.latest_end(windows, drained, outage_end else @now)
+  overload_end = max(extension_end else @now, outage_end else @now)
+  horizon = @calendar.latest_end(windows, drained, overload_end)
   displaced = @keep_what_fits(horizon, has_outage, windows, drained)
   for rank in displaced.sorted() {
     @jobs[rank].displaced += 1

@@ -135,6 +135,22 @@ test "an extension doesn't bring R10 ahead of that second's repair" {
   expect (outcome.run.start, outcome.displaced) == (7, 0)
 }
 
+test "an extension displaces a job only in a second that has a repair anyway" {
+  input = "cores 3\njob a 0 2 5 30\njob b 0 2 3 3\nextend 5 a 12\n"
+  displaced = replay(workload.parse(input + each("fail 5 1 1", "window m 5 50 1 1"))).outcomes[1]
+  expect (displaced.promised, displaced.run.start, displaced.displaced) == (5, 12, 1)
+  expect times(input + each("fail 4 1 9", "window m 5 50 1 1\nrelease 5 m"))
+    == [(0, 0, 5), (5, 5, 8)]
+}
+
+test "an extension doesn't delay a window, even in a second that has a repair" {
+  input = "cores 3\njob a 0 2 5 30\nwindow m 1 8 3 2\nextend 3 a 12\n"
+    + each("fail 3 1 1", "window n 3 50 1 1")
+
+  expect times(input) == [(0, 0, 8)]
+  expect window_times(input)[0] == (8, 10)
+}
+
 // A workload as the program reads it, and as the model does.
 type Sample { cores: Int, text: Text, records: List<Record> = [], job_count: Int = 0 }
 
@@ -350,6 +366,19 @@ fn compare_every_second(sample: Sample) {
   }
 
   expect report.replay_text(replay(input), input.cores) == expected.report()
+}
+
+test "an extension is granted in full wherever that delays no reservation or window" (seed: u64) {
+  sample = small_workload_with_extensions(seed)
+  var simulator = Simulator(sample.input()), expected = sample.model(:skipping)
+  while not expected.is_finished() {
+    var unlimited = copy expected
+    expected.step()
+    simulator.run_through(expected.now)
+    if unlimited.step_without_limit() {
+      expect report.plan_text(simulator.placements(expected.now)) == unlimited.plan()
+    }
+  }
 }
 
 test "the model gives the same answers when it skips" (seed: u64) {
