@@ -145,9 +145,11 @@ pub fn Plan.add_outage(edit self, outage: Span) {
   @timeline.add(outage.start, outage.end, outage.cores)
 }
 
-fn Plan.remove_last_outage(edit self) {
-  outage = @outages.pop() else panic("an outage was added")
-  @timeline.add(outage.start, outage.end, -outage.cores)
+// Takes back the outages after the first `count`, which only stood in for cores that were wanted.
+fn Plan.truncate_outages(edit self, count: Size) {
+  while @outages.size > count and @outages.pop() is some(outage) {
+    @timeline.add(outage.start, outage.end, -outage.cores)
+  }
 }
 
 // Replaces or removes a window's seconds, whether or not the holds still fit.
@@ -223,7 +225,7 @@ pub fn Plan.compress_around(edit self, now: Int, queue: [Int], wanted: [Span]) {
   known = @outages.size
   for span in wanted { @add_outage(span) }
   @compress(now, queue)
-  while @outages.size > known { @remove_last_outage() }
+  @truncate_outages(known)
 }
 
 // P2: one pass of R10 over the reservations of the jobs in `queue`. Returns whether any moved.
@@ -309,6 +311,19 @@ pub fn Plan.has_room_for(self, span: Span) -> Bool {
 
   room = @cores - span.cores
   @timeline.first_gap(room, span.end - span.start, span.start, span.end) == span.start
+}
+
+// Whether these spans all fit at once. It leaves the plan as it was.
+pub fn Plan.has_room_for_all(edit self, spans: [Span]) -> Bool {
+  known = @outages.size
+  var has_room = true
+  for span in spans {
+    has_room = has_room and @has_room_for(span)
+    @add_outage(span)
+  }
+
+  @truncate_outages(known)
+  has_room
 }
 
 // R21: returns the first second of this span at which it doesn't fit beside all the holds, or else

@@ -436,12 +436,17 @@ fn Simulator.extend_jobs(edit self) -> Int? {
   @end_done_jobs()
   wanted = @wanted_time(due)
   horizon = try wanted.map(span => span.end).max()
-  if @will_repair() {
-    @extend_over_reservations(due, horizon)
-    return horizon
+
+  // If they all fit, the queue needn't be touched, which is slow when it's long.
+  if not @plan.has_room_for_all(wanted) {
+    if @will_repair() {
+      @extend_over_reservations(due, horizon)
+      return horizon
+    }
+
+    if @has_freed_time { @compress_around(wanted) }
   }
 
-  if @has_freed_time { @compress_around(wanted) }
   @extend_each(due)
   none
 }

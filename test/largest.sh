@@ -156,6 +156,33 @@ lines '
   print "total jobs=93000 makespan=3720000000 mean_wait=1859980000.00 utilization=66.67 lost=0"
 ' | check weekly
 
+# At the latest times, 49,998 jobs ask for the longest estimate as theirs is up. A window leaves
+# room for 25,000 of them, and the rest stop where it starts.
+lines '
+  print "cores 1000000\njob long 3999999900 40 100 100"
+  for (i = 0; i < 49998; i++) print "job j" i " 3999999900 20 10 10000000\nextend 3999999910 j" i " 10000000"
+  print "window m 3999999905 4000000000 500000 5"
+' > extended
+lines '
+  t = 3999999900
+  job("long", t, t, t, t + 100, 0, "done")
+  for (i = 0; i < 49998; i++) job("j" i, t, t, t, t + (i < 25000 ? 1e7 : 100), 0, i < 25000 ? "done" : "timeout")
+  window("m", t + 100, t + 100, t + 105, "done")
+  print "total jobs=49999 makespan=10000000 mean_wait=0.00 utilization=50.00 lost=0"
+' | check extended
+
+# One long job is extended 33,332 times beside a long queue, each time as a spare core fails.
+lines '
+  print "cores 5\njob long 0 1 9000000 10000000"
+  for (i = 0; i < 33333; i++) print "job j" i " 0 3 10 10"
+  for (i = 1; i < 33333; i++) print "extend " i * 2 " long " 9e6 + i "\nfail " i * 2 " 1 2"
+' > creeping
+lines '
+  job("long", 0, 0, 0, 9033332, 0, "timeout")
+  for (i = 0; i < 33333; i++) job("j" i, 0, i * 10, i * 10, i * 10 + 10, 0, "done")
+  print "total jobs=33334 makespan=9033332 mean_wait=166655.00 utilization=22.21 lost=0"
+' | check creeping
+
 # A line of 20 MB.
 { printf 'cores 1\njob a '; head -c 20000000 /dev/zero | tr '\0' 0; echo '7 1 2 2'; } > long
 echo 'a running 7 9' | check long --plan 7
