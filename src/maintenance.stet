@@ -150,6 +150,7 @@ pub fn Calendar.announce(edit self, edit plan: Plan, now: Int) -> List<Int> {
     if (old plan).is_within_capacity(time) { plan.is_within_capacity(time) }
   }
 
+  claim plan.only_lost_spare_cores(old plan, now)
   claim result.is_empty() or (old self).announces_at(now)
 
   var unbooked = List<Int>()

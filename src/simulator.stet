@@ -3,8 +3,8 @@
 import sorted { SortedMap }
 import ./maintenance { Calendar, WindowOutcome }
 import ./plan {
-  Plan, Reservation, Span, failed, fits_until_horizon, held, is_in_queue_order, is_part_of,
-  late_reservations_can_stay, stays_settled,
+  Plan, Reservation, Span, failed, fits_until_horizon, held, held_at_most, is_in_queue_order,
+  is_part_of, late_reservations_can_stay, part_holds_less, stays_settled,
 }
 import ./workload { Job, Outage, NewEstimate, Workload }
 
@@ -157,6 +157,13 @@ type Simulator {
 // P5: the running and reserved jobs are within capacity, now and at every later second.
 spec fn Simulator.is_within_capacity(self) -> Bool { @plan.is_within_capacity_from(@now) }
 
+// The same for the running jobs alone, which holds even while an extension overlaps reservations.
+spec fn Simulator.has_room_for_runs(self) -> Bool {
+  every time: Int {
+    if time >= @now { held(@running_holds(), time) <= @plan.capacity(time) }
+  }
+}
+
 // R2: the capacity is the workload's. The plan has N, and each outage counts once, either in the
 // plan or among those still to come.
 spec fn Simulator.has_machine_of(self, input: Workload) -> Bool {
@@ -220,6 +227,24 @@ spec fn Simulator.has_runs_of(self, before: Simulator) -> Bool {
   @lost == before.lost and every rank in 0..before.jobs.size {
     before.run_start(rank) is none or @run_start(rank) == before.run_start(rank)
   }
+}
+
+// P9: whether no job is worse off than in `before`. No estimate is lower, and only a running job's
+// is higher. A job that isn't done keeps its state and its hold, which starts no later.
+spec fn Simulator.only_extends(self, before: Simulator) -> Bool {
+  @jobs.size == before.jobs.size == @plan.holds.size == before.plan.holds.size
+    and every rank, progress in @jobs {
+      earlier = before.jobs[rank]
+      progress.job == earlier.job
+        and progress.estimate >= earlier.estimate
+        and (earlier.state is :running or progress == earlier)
+        and if before.plan.holds[rank] is some(hold) {
+          (earlier.state is :running and @now - hold.start >= earlier.job.runtime)
+            or (progress.state == earlier.state
+              and @plan.holds[rank] is some(kept)
+              and kept.start <= hold.start)
+        }
+    }
 }
 
 // Whether each window that is in both plans has the same start in both.
@@ -347,6 +372,10 @@ fn Simulator.step(edit self, now: Int) {
   // P7: jobs are killed only in a second at which an outage begins.
   claim if every outage in old @outages { outage.time != now } { @has_runs_of(old self) }
 
+  // P9: only a shortening lowers an estimate.
+  claim (old @shortenings).last()?.time == now
+    or every rank, progress in @jobs { progress.estimate >= (old @jobs)[rank].estimate }
+
   // P8: a window only moves as an outage begins, only later, and only before it has opened. It only
   // leaves the plan before it has opened, in a second that has a release.
   claim @calendar.follows(old @calendar)
@@ -366,6 +395,7 @@ fn Simulator.step(edit self, now: Int) {
   @end_jobs()
   outage_end = @begin_outages()
   announced = @announce_windows()
+  proof part_holds_less(@running_holds(), @plan.holds)
   if extension_end is not none or outage_end is not none or not announced.is_empty() {
     @repair(extension_end, outage_end, announced)
   }
@@ -377,6 +407,7 @@ fn Simulator.step(edit self, now: Int) {
 
 // R6.
 fn Simulator.shorten_jobs(edit self) {
+  claim (old @shortenings).last()?.time == @now or identical(self, old self)
   claim @has_runs_of(old self)
   claim @has_promises_of(old self) and @has_displacements_of(old self)
   claim if (old self).is_within_capacity() { @is_within_capacity() }
@@ -425,6 +456,16 @@ fn Simulator.release_windows(edit self) {
 // R20 and R21. If it leaves reservations for R9 to repair, it returns a time from which the holds
 // are still within capacity.
 fn Simulator.extend_jobs(edit self) -> Int? {
+  proved require @is_within_capacity()
+  claim @only_extends(old self)
+  claim @has_runs_of(old self)
+  claim @has_promises_of(old self) and @has_displacements_of(old self)
+  claim if (old self).knows_of_freed_time() { @knows_of_freed_time() }
+  claim @plan.is_within_capacity_from(result else @now)
+  claim @has_room_for_runs() by { part_holds_less(@running_holds(), @plan.holds) }
+  claim @plan.has_capacity_of(old @plan)
+  claim result is none or @outages.last()?.time == @now or @calendar.announces_at(@now)
+
   var due = List<NewEstimate>()
   while @extensions.last() is some(extension) and extension.time == @now {
     due.push(extension)
@@ -435,15 +476,11 @@ fn Simulator.extend_jobs(edit self) -> Int? {
 
   @end_done_jobs()
   wanted = @wanted_time(due)
-  horizon = try wanted.map(span => span.end).max()
+  wanted_end = try wanted.map(span => span.end).max()
 
   // If they all fit, the queue needn't be touched, which is slow when it's long.
   if not @plan.has_room_for_all(wanted) {
-    if @will_repair() {
-      @extend_over_reservations(due, horizon)
-      return horizon
-    }
-
+    if @will_repair() { return @extend_over_reservations(due, wanted_end) }
     if @has_freed_time { @compress_around(wanted) }
   }
 
@@ -451,17 +488,79 @@ fn Simulator.extend_jobs(edit self) -> Int? {
   none
 }
 
-// Only the running jobs and the capacity limit these extensions, which end by `horizon`.
-fn Simulator.extend_over_reservations(edit self, extensions: [NewEstimate], horizon: Int) {
-  lifted = @lift_reservations_before(horizon)
+// Only the running jobs and the capacity limit these extensions, which end by `wanted_end`. Returns
+// a time from which the holds are still within capacity.
+fn Simulator.extend_over_reservations(
+  edit self,
+  extensions: [NewEstimate],
+  wanted_end: Int,
+) -> Int {
+  proved require @is_within_capacity()
+  claim @only_extends(old self)
+  claim @has_runs_of(old self)
+  claim @has_promises_of(old self) and @has_displacements_of(old self)
+  claim if (old self).knows_of_freed_time() { @knows_of_freed_time() }
+  claim @has_room_for_runs() and @plan.is_within_capacity_from(result)
+
+  lifted = @lift_reservations_before(wanted_end)
   @extend_each(extensions)
-  for reservation in lifted {
+  spec extended = @plan.holds
+  horizon = @restore(lifted)
+  proof part_holds_less(@running_holds(), extended)
+  prove every time: Int { held(old @plan.holds, time) <= held(@plan.holds, time) } by {
+    held_at_most(old @plan.holds, time, @plan.holds, time)
+  }
+
+  proof stays_settled(old @plan, @plan, @now)
+  horizon
+}
+
+// Puts these reservations back, whether or not they fit. Returns a time by which they have all
+// ended.
+fn Simulator.restore(edit self, lifted: [Reservation]) -> Int {
+  proved require every reservation in lifted { @is_lifted(reservation) }
+  proved require is_in_queue_order(lifted.map(reservation => reservation.rank))
+  claim every reservation in lifted { @plan.holds[reservation.rank] == reservation.hold }
+  claim every rank, hold in @plan.holds {
+    hold == (old @plan.holds)[rank] or any reservation in lifted { reservation.rank == rank }
+  }
+
+  claim every time: Int {
+    if time >= result { held(@plan.holds, time) <= held(old @plan.holds, time) }
+  }
+
+  var end = @now
+  for at, reservation in lifted {
+    invariant is_heap(@starts.items(), is_sooner)
+    invariant every start in (old @starts).items() { @starts.items().has(start) }
+    invariant every done in lifted[..at] {
+      @plan.holds[done.rank] == done.hold and @starts.items().has((done.hold.start, done.rank))
+    }
+
+    invariant every time: Int {
+      if time >= end { held(@plan.holds, time) <= held(old @plan.holds, time) }
+    }
+
     @plan.set_hold(reservation.rank, reservation.hold)
     @starts.push((reservation.hold.start, reservation.rank), is_sooner)
+    end = max(end, reservation.hold.end)
   }
+
+  end
 }
 
 fn Simulator.extend_each(edit self, extensions: [NewEstimate]) {
+  claim @only_extends(old self)
+  claim @has_runs_of(old self)
+  claim @has_promises_of(old self) and @has_displacements_of(old self)
+  claim if (old self).is_within_capacity() { @is_within_capacity() }
+  claim if (old self).knows_of_freed_time() { @knows_of_freed_time() }
+  claim every time: Int { held(@plan.holds, time) >= held(old @plan.holds, time) }
+  claim every rank, progress in @jobs {
+    progress.state == (old @jobs)[rank].state
+      and (progress.state is :running or @plan.holds[rank] == (old @plan.holds)[rank])
+  }
+
   for extension in extensions { @extend(@ranks[extension.job_index], extension.estimate) }
 }
 
@@ -483,8 +582,24 @@ fn Simulator.wanted_time(self, extensions: [NewEstimate]) -> List<Span> {
 
 // R21: gives a running job as much of this estimate as fits beside the plan's other holds.
 fn Simulator.extend(edit self, rank: Int, estimate: Int) {
+  require 0 <= rank < @jobs.size
+  claim @only_extends(old self)
+  claim @has_runs_of(old self)
+  claim if (old self).is_within_capacity() { @is_within_capacity() }
+  claim if (old self).knows_of_freed_time() { @knows_of_freed_time() }
+  claim every time: Int { held(@plan.holds, time) >= held(old @plan.holds, time) }
+
+  // The job gets no more than it asks for, and only less if that's in the past, or if its next
+  // second has no room for it.
+  claim @jobs[rank].estimate <= max((old @jobs)[rank].estimate, estimate)
+  claim if @jobs[rank].state is :running and @plan.holds[rank] is some(hold) {
+    hold.start + estimate <= max(hold.end, @now)
+      or hold.cores + held(@plan.holds, hold.end) > @plan.capacity(hold.end)
+  }
+
   added = @added_time(rank, estimate) else return
   @set_estimate(rank, @plan.room_until(added) - @plan.hold(rank).start)
+  proof stays_settled(old @plan, @plan, @now)
 }
 
 // What this estimate would add to a running job's hold, from now on.
@@ -498,18 +613,38 @@ fn Simulator.added_time(self, rank: Int, estimate: Int) -> Span? {
 
 // R7.
 fn Simulator.end_jobs(edit self) {
+  claim is_part_of(@plan.holds, old @plan.holds)
+  claim every time: Int { held(@plan.holds, time) <= held(old @plan.holds, time) }
+  claim if (old self).has_room_for_runs() { @has_room_for_runs() }
   claim @has_runs_of(old self)
   claim @has_promises_of(old self) and @has_displacements_of(old self)
   claim if (old self).is_within_capacity() { @is_within_capacity() }
   claim if (old self).knows_of_freed_time() { @knows_of_freed_time() }
 
-  while @ends.first()?.key is some((time, rank)) and time <= @now { @end(rank) }
+  while @ends.first()?.key is some((time, rank)) and time <= @now {
+    invariant every other, hold in @plan.holds {
+      hold is none or @jobs[other] == (old @jobs)[other]
+    }
+
+    @end(rank)
+  }
+
+  proof part_holds_less(@running_holds(), (old self).running_holds())
 }
 
 // The part of R7 that no extension can change, so it can come first and free their cores.
 fn Simulator.end_done_jobs(edit self) {
+  claim @only_extends(old self)
+  claim @has_runs_of(old self)
+  claim @has_promises_of(old self) and @has_displacements_of(old self)
+  claim if (old self).is_within_capacity() { @is_within_capacity() }
+  claim if (old self).knows_of_freed_time() { @knows_of_freed_time() }
+
   ending = @ends.iter().less_than((@now + 1, 0)).map((end, _) => end.1)
   for rank in ending {
+    invariant @only_extends(old self) and @has_runs_of(old self)
+    invariant if (old self).is_within_capacity() { @is_within_capacity() }
+
     if @is_done(rank) { @end(rank) }
   }
 }
@@ -525,11 +660,10 @@ fn Simulator.is_done(self, rank: Int) -> Bool {
   @now - @plan.hold(rank).start >= @jobs[rank].job.runtime
 }
 
-// Adds this second's outages to the plan. Returns a time from which the holds are still within
-// capacity, or none if the outages only took cores that were spare.
+// Adds this second's outages to the plan. Returns a time from which they only take cores that were
+// spare, or none if they took no others.
 fn Simulator.begin_outages(edit self) -> Int? {
-  proved require @is_within_capacity()
-  claim @plan.is_within_capacity_from(result else @now)
+  claim @plan.only_lost_spare_cores(old @plan, result else @now)
   claim if result is some(horizon) { horizon > @now }
   claim every time: Int { @cores_out(time) == (old self).cores_out(time) }
   claim @outages.size <= old @outages.size and @outages == (old @outages)[..@outages.size]
@@ -542,7 +676,7 @@ fn Simulator.begin_outages(edit self) -> Int? {
 
   var horizon: Int? = none
   while @outages.last() is some(outage) and outage.time == @now {
-    invariant @plan.is_within_capacity_from(horizon else @now)
+    invariant @plan.only_lost_spare_cores(old @plan, horizon else @now)
 
     span = Span { start: @now, end: @now + outage.duration, cores: outage.cores }
     if not @plan.has_room_for(span) { horizon = max(horizon else @now, span.end) }
@@ -557,6 +691,7 @@ fn Simulator.begin_outages(edit self) -> Int? {
 
 // Returns those of this second's windows that it takes a repair to book.
 fn Simulator.announce_windows(edit self) -> List<Int> {
+  claim @plan.only_lost_spare_cores(old @plan, @now)
   claim @calendar.follows(old @calendar) and is_part_of(old @plan.windows, @plan.windows)
   claim every time: Int {
     if (old @plan).is_within_capacity(time) { @plan.is_within_capacity(time) }
@@ -572,7 +707,8 @@ fn Simulator.announce_windows(edit self) -> List<Int> {
 // R8, R18 and R9. The two ends are the results of `extend_jobs` and `begin_outages`, and the
 // windows in `announced` have yet to be booked.
 fn Simulator.repair(edit self, extension_end: Int?, outage_end: Int?, announced: [Int]) {
-  proved require @plan.is_within_capacity_from(outage_end else @now)
+  proved require @plan.is_within_capacity_from(max(extension_end else @now, outage_end else @now))
+  proved require outage_end is not none or @has_room_for_runs()
   proved require if outage_end is some(end) { end > @now }
   claim if outage_end is none { @has_runs_of(old self) }
   claim @calendar.follows(old @calendar)
@@ -640,7 +776,7 @@ fn Simulator.keep_what_fits(
       if window is some(span) { span.start < @now or span.start >= drained }
     }
   } else {
-    @is_within_capacity()
+    @plan.is_within_capacity_from(horizon) and @has_room_for_runs()
   }
 
   claim has_outage or @has_runs_of(old self)
@@ -660,7 +796,13 @@ fn Simulator.keep_what_fits(
   lifted = @lift_reservations_before(horizon)
   killed = if has_outage { @kill_excess() } else { List<Int>() }
   prove @is_within_capacity() by {
-    if has_outage { fits_until_horizon(@plan, @now, drained, horizon) }
+    if has_outage {
+      fits_until_horizon(@plan, @now, drained, horizon)
+    } else {
+      prove every time in @now..horizon { @plan.is_within_capacity(time) } by {
+        held_at_most(@plan.holds, time, (old self).running_holds(), time)
+      }
+    }
   }
 
   @book_windows(windows, drained, horizon)
@@ -848,6 +990,12 @@ fn Simulator.compress(edit self) {
 
 // R10's passes, which move no job into the time that extensions want.
 fn Simulator.compress_around(edit self, wanted: [Span]) {
+  claim @only_extends(old self)
+  claim @has_runs_of(old self)
+  claim if (old self).is_within_capacity() { @is_within_capacity() }
+  claim @plan.has_capacity_of(old @plan)
+  claim if wanted.is_empty() { @plan.is_compressed(@now) }
+
   queue = @queue.keys()
   @plan.compress_around(@now, queue, wanted)
   @starts = Heap.of(queue.map(rank => (@plan.hold(rank).start, rank)), is_sooner)
