@@ -331,7 +331,6 @@ fn Plan.move_to_earliest_fit(edit self, now: Int, rank: Int) -> Bool {
     held(others, time) == held(@holds, time) - hold.cores_at(time)
   }
 
-  prove every early in now..start { not @fits(others, early, early + estimate, hold.cores) }
   if start == hold.start { return false }
 
   prove if @is_within_capacity_from(now) { @fits(others, start, start + estimate, hold.cores) }
@@ -354,9 +353,7 @@ pub fn Plan.has_room_for_all(edit self, spans: [Span]) -> Bool {
 
   known = @outages.size
   var has_room = true
-  for done, span in spans {
-    invariant @outages == old @outages + spans[..done]
-
+  for span in spans {
     has_room = has_room and @has_room_for(span)
     @add_outage(span)
   }

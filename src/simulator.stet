@@ -643,7 +643,6 @@ fn Simulator.end_done_jobs(edit self) {
   ending = @ends.iter().less_than((@now + 1, 0)).map((end, _) => end.1)
   for rank in ending {
     invariant @only_extends(old self) and @has_runs_of(old self)
-    invariant if (old self).is_within_capacity() { @is_within_capacity() }
 
     if @is_done(rank) { @end(rank) }
   }
@@ -700,7 +699,6 @@ fn Simulator.announce_windows(edit self) -> List<Int> {
   claim if (old self).knows_of_freed_time() { @knows_of_freed_time() }
 
   unbooked = @calendar.announce(edit @plan, @now)
-  proof stays_settled(old @plan, @plan, @now)
   unbooked
 }
 

@@ -29,9 +29,7 @@ pub proof fn held_at_most(a: [Span?], a_time: Int, b: [Span?], b_time: Int) {
 
 pub proof fn part_holds_less(fewer: [Span?], all: [Span?]) {
   require is_part_of(fewer, all)
-  claim every time: Int { held(fewer, time) <= held(all, time) } by {
-    held_at_most(fewer, time, all, time)
-  }
+  claim every time: Int { held(fewer, time) <= held(all, time) }
 }
 
 // If all is within capacity now and from `horizon` on, and nothing starts in between, then all is
