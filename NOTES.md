@@ -21,6 +21,7 @@
 - An ID of over 64 characters is `syntax`.
 - `cores` counts toward the 100,000 records.
 - Output that can't be written is `error: cannot write output`, with exit 3, even if it's only that a pipe's reader has gone, as with `| head`.
+- A booked window stops an `extend` even if an outage in that same second goes on to kill the job or delay the window.
 - A CR ends a line only before an LF. Any other CR outside a comment is `syntax`.
 - Apart from `-` and `--plan`, any argument that starts with a dash is an unknown option. That includes `--help`, `--` and `--plan=3`.
 - If standard input can't be read, the error calls it `-`. Control characters in a file's name are escaped, so that the error stays on one line.

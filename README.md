@@ -21,6 +21,15 @@ A maintenance window is announced ahead, and waits for running jobs instead of k
     m window start=10 end=16 late=6 status=done
     total jobs=1 makespan=10 mean_wait=0.00 utilization=75.00 lost=0
 
+An `extend` gives a running job more time, but stops where a reservation or a booked window needs
+its cores (R21). Here a asks for 20 seconds and gets 12, since c was promised the machine then.
+
+    $ printf 'cores 4\njob a 0 2 10 15\njob b 0 2 12 12\njob c 1 4 5 5\nextend 6 a 20\n' | tmp/main
+    a promised=0 start=0 end=12 wait=0 displaced=0 status=timeout
+    b promised=0 start=0 end=12 wait=0 displaced=0 status=done
+    c promised=12 start=12 end=17 wait=11 displaced=0 status=done
+    total jobs=3 makespan=17 mean_wait=3.67 utilization=100.00 lost=0
+
 ## What's proved
 
 Each proof is about the calls that return, so none rules out a panic.
@@ -61,6 +70,13 @@ These hold for every workload, in src/simulator.stet and src/maintenance.stet.
   START, or stays open for longer than its DURATION. Once it's booked, it only moves in a second at
   which an outage begins, only later, and only before it has opened. That it's booked at its TIME,
   and that a release ends the right window at the right second, is only tested.
+- **P9:** an estimate only falls in a second that has a `shorten`. Applying a second's extensions
+  lowers no estimate, raises only those of running jobs, and stops or restarts no job that isn't
+  done. It moves no window, and makes no reservation later. If it leaves a reservation overbooked,
+  that's in a second with an outage or an announcement, and R9 then repairs it.
+- **Part of R21:** an extension gives no more than was asked for. If it gives less, and the time
+  isn't already past, the job's next second has no room in the plan. Which holds are in the plan at
+  that point, and that each extension reaches its job at its TIME, in input order, is only tested.
 - **Compressing only after time is freed misses nothing:** after every step no reservation has an
   earlier fit, and a pass over such a plan moves nothing.
 - **Lifting only the reservations before a horizon changes nothing:** a repair keeps exactly those
@@ -68,8 +84,8 @@ These hold for every workload, in src/simulator.stet and src/maintenance.stet.
 
 ### Input and output
 
-- A workload that is accepted has no job, outage or window larger than the machine. It shortens only
-  jobs that it has, and releases only windows that it has.
+- A workload that is accepted has no job, outage or window larger than the machine. It shortens and
+  extends only jobs that it has, and releases only windows that it has.
 - Nothing is printed unless the parser has accepted the input, and a rejected input exits 1. A run
   reports one error if it exits with a failure, and none otherwise. It exits 0 only if its output
   was written. Which inputs are rejected, and the error's words, are only tested.
@@ -99,7 +115,11 @@ The program panics, and prints no report, if one of these is broken.
     releases, whose times, cores and lengths go up to the spec's limits
   - event by event, on three such workloads of 300 jobs and no windows, with at least 200 queued at
     once, and three of 150 jobs and 40 windows, with at least 100
-- **Inputs of 100,000 records.** test/largest.sh checks every line of output for eight of them. They
+  - with up to 12 extensions added to each kind of workload but those last six, mostly in seconds
+    when something else happens too
+- **That R21 only limits an extension where it has to.** Each step is compared with one that grants
+  every extension in full, unless that takes a booked window's cores or has R10 move a job later.
+- **Inputs of 100,000 records.** test/largest.sh checks every line of output for ten of them. They
   are regular enough to work out by formula, so no irregular queue of over 300 jobs is compared.
 - **Reading the input.** Random workloads are written in random layouts, and have to read back the
   same. Errors and the command line are tested by examples. test/run.sh tries the built program on
@@ -143,5 +163,10 @@ that displaces a job sets off R10 as an outage does.
 An outage that takes more than the spare cores rebooks every window that starts before the running
 jobs have drained. So 5,000 such outages and 5,000 windows, all during one job, take 6 s, and that
 grows with their product.
+
+Extensions cost little: 88,000 mixed jobs on a machine that is 80% busy take 0.4 s, with or without
+an extension for every tenth. But one that doesn't fit, in a second with an outage or an
+announcement, lifts every reservation before the end that it asks for. So 5,000 of those, each
+reaching past 5,000 queued jobs, take 10 s, and that too grows with their product.
 
 The whole input is held in memory, and a line needs 16 more bytes for each blank outside a comment.
