@@ -10,9 +10,10 @@
 - Arguments and input: huge and zero-padded numbers, stray CRs and bytes, the ranking of faults, IDs
   that look like keywords, and the program's own output as input.
 - Files: links, a pipe, a writer that pauses for a minute, odd names, and closed or full output.
-- 14 inputs of 50,000 to 100,000 records, including mixed replays with extensions, outages and
-  weekly windows, 50,000 kills at once, and 100,000 extensions of one job. None took over 2 s. The
-  largest totals were exact, and record 100,001 was refused.
+- 15 inputs of 50,000 to 100,000 records, including mixed replays with extensions, outages and
+  weekly windows, 50,000 kills at once, and 99,997 extensions of one job. One took 8 s, being like
+  the slow case in point 4, and the rest 2 s or less. The largest totals were exact, and record
+  100,001 was refused.
 
 ### For the owner to decide
 Each of these follows SPEC.md or is named in README.md or NOTES.md, but could hurt a user. A `/`
