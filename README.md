@@ -32,13 +32,17 @@ its cores (R21). Here a asks for 20 seconds and gets 12, since c was promised th
 
 ## What's proved
 
-Each proof is about the calls that return, so none rules out a panic.
+Each proof is about the calls that return, so none rules out a panic. The proofs cover what the
+simulator works out. That the printed lines show it correctly, with or without `--plan`, is only
+tested.
+
+A *hold* is the cores and seconds set aside for a running or queued job. A *step* is all that
+happens in one second.
 
 ### Planning
 
-The planning functions are in src/plan.stet. Each takes N, the outages, the windows and the holds as
-one `Plan`, and searches an index of them (src/timeline.stet) that is proved never to be out of
-date.
+These are in src/plan.stet. A *plan* is N, the outages, the windows and the holds. The index that
+speeds up searching it (src/timeline.stet) is proved never to be out of date.
 
 - **P1, `earliest_fit`:** the job fits at the start that it's given, which isn't in the past, and at
   no earlier such start.
@@ -48,13 +52,20 @@ date.
 - **R10, `compress`:** the passes come to an end, and then no queued job has an earlier fit.
 - **P3, `put_back`:** a reservation is kept, unchanged, exactly when it fits beside the plan's holds
   and those kept before it.
-- **R18, `earliest_booking`:** a window gets the least start, from its previous one on, at which it
-  leaves room for the plan's holds until a given time. That the simulator asks with the right
-  windows in place, and with the time at which the running jobs drain, is only tested.
+- **R18, `earliest_booking`:** a window gets the first start, from its previous one on, that leaves
+  room for the holds until the running jobs have drained. That the simulator gives it the right
+  time for that, and the right other windows, is only tested.
 
 ### The simulation
 
-These hold for every workload, in src/simulator.stet and src/maintenance.stet.
+These hold for every workload, in src/simulator.stet and src/maintenance.stet. They share two gaps:
+
+- They take a job's current estimate as given. That it begins as ESTIMATE, and that each `shorten`
+  and `extend` reaches the right job at the right second, in order, is only tested.
+- They don't say when a job ends. That it runs only during its hold, and ends just when its RUNTIME
+  or its estimate is up, is only tested.
+
+What's proved is this:
 
 - **The promise:** a job's P is the start that it reserves when it's submitted, and that is its
   earliest fit. No later step changes it.
@@ -62,35 +73,34 @@ These hold for every workload, in src/simulator.stet and src/maintenance.stet.
   between its SUBMIT and its P. D only rises in a second at which an outage begins or a window
   is announced.
 - **Part of P5:** after every step, the holds are within capacity from then on, and each is for its
-  job's cores and current estimate. That capacity is the workload's N, less every outage that has
-  begun and every window that is booked or open. Such a window keeps its CORES, and only a release
-  shortens or removes it. That a job runs only during its hold is only tested.
+  job's cores and current estimate. Capacity is N, less every outage that has begun and every window
+  that is booked or open. Such a window keeps its CORES, and only a release shortens or removes it.
 - **P7:** in a second at which no outage begins, no job is killed and no work is lost.
 - **P8:** a replay has one outcome for each window, in input order. A window never opens before its
   START, or stays open for longer than its DURATION. Once it's booked, it only moves in a second at
   which an outage begins, only later, and only before it has opened. That it's booked at its TIME,
   and that a release ends the right window at the right second, is only tested.
-- **P9:** an estimate only falls in a second that has a `shorten`. Applying a second's extensions
-  lowers no estimate, raises only those of running jobs, and stops or restarts no job that isn't
-  done. It moves no window, and makes no reservation later. If it leaves a reservation overbooked,
-  that's in a second with an outage or an announcement, and R9 then repairs it.
-- **Part of R21:** an extension gives no more than was asked for. If it gives less, and the time
-  isn't already past, the job's next second has no room in the plan. Which holds are in the plan at
-  that point, and that each extension reaches its job at its TIME, in input order, is only tested.
-- **Compressing only after time is freed misses nothing:** after every step no reservation has an
-  earlier fit, and a pass over such a plan moves nothing.
-- **Lifting only the reservations before a horizon changes nothing:** a repair keeps exactly those
-  that R9 would keep if it lifted them all. If it skips the repair, every hold still fits.
+- **P9:** an estimate only falls in a second that has a `shorten`. Applying an `extend` lowers no
+  estimate, raises only a running job's, and stops or restarts no job that isn't done.
+- **Applying an `extend` moves no window, and makes no reservation later.** But in a second with an
+  outage or an announcement it may take reserved time, and R9 then displaces the job that had it.
+  An outage may also delay a window that would have fit without the extension.
+- **Part of R21:** a job gets no more time than was asked for. It gets less only if that time is
+  already past, or one more second wouldn't fit. Which other holds count against it is only tested.
+- **Skipping R10 when no time was freed changes nothing:** after every step no reservation has an
+  earlier fit, so a pass would move nothing.
+- **Repairing only part of the queue changes nothing:** the reservations that are kept are exactly
+  those that R9 would keep if it lifted them all. If the repair is skipped, every hold still fits.
 
 ### Input and output
 
 - A workload that is accepted has no job, outage or window larger than the machine. It shortens and
   extends only jobs that it has, and releases only windows that it has.
-- Nothing is printed unless the parser has accepted the input, and a rejected input exits 1. A run
-  reports one error if it exits with a failure, and none otherwise. It exits 0 only if its output
-  was written. Which inputs are rejected, and the error's words, are only tested.
-- **R15:** a fraction is rounded to the nearest hundredth, halves up. Adding up the totals and
-  printing them is only tested.
+- No report is printed unless the input was accepted, and a rejected input exits 1. A run reports
+  one error if it exits with a failure, and none otherwise. It exits 0 only if its output was
+  written. Which inputs are rejected, and the error's words, are only tested.
+- **R15:** a fraction is rounded to the nearest hundredth, halves up. Adding up the totals is only
+  tested.
 
 ## What's checked at run time
 
@@ -117,8 +127,9 @@ The program panics, and prints no report, if one of these is broken.
     once, and three of 150 jobs and 40 windows, with at least 100
   - with up to 12 extensions added to each kind of workload but those last six, mostly in seconds
     when something else happens too
-- **That R21 only limits an extension where it has to.** Each step is compared with one that grants
-  every extension in full, unless that takes a booked window's cores or has R10 move a job later.
+- **That an extension is granted in full if it's in nobody's way,** which means that it takes no
+  booked window's cores and wouldn't have R10 move a job later. Each such step is compared with one
+  that has no R21.
 - **Inputs of 100,000 records.** test/largest.sh checks every line of output for ten of them. They
   are regular enough to work out by formula, so no irregular queue of over 300 jobs is compared.
 - **Reading the input.** Random workloads are written in random layouts, and have to read back the
