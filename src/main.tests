@@ -371,3 +371,117 @@ test "example: a killed job keeps its extension" with scenarios {
 
   expect run("", input) == success(output)
 }
+
+test "example: a window that meets no job doesn't let an extension break a promise" with scenarios {
+  input = "cores 4\njob a 0 4 10 14\njob b 1 1 5 5\nextend 6 a 20\nwindow m 6 1000000 1 1\n"
+  output = """
+    a promised=0 start=0 end=10 wait=0 displaced=0 status=timeout
+    b promised=10 start=10 end=15 wait=9 displaced=0 status=done
+    m window start=1000000 end=1000001 late=0 status=done
+    total jobs=2 makespan=15 mean_wait=4.50 utilization=75.00 lost=0
+    """
+
+  expect run("", input) == success(output)
+}
+
+test "example: an outage of a spare core doesn't let an extension break a promise" with scenarios {
+  input = "cores 5\njob a 0 2 10 15\njob b 0 2 12 12\njob c 1 4 5 5\nfail 6 1 2\nextend 6 a 20\n"
+  output = """
+    a promised=0 start=0 end=12 wait=0 displaced=0 status=timeout
+    b promised=0 start=0 end=12 wait=0 displaced=0 status=done
+    c promised=12 start=12 end=17 wait=11 displaced=0 status=done
+    total jobs=3 makespan=17 mean_wait=3.67 utilization=80.00 lost=0
+    """
+
+  expect run("", input) == success(output)
+}
+
+test "example: an extension stops at a reservation that will move later in that second"
+    with scenarios {
+  input = """
+    cores 4
+    job a 0 2 6 9
+    job b 0 1 5 30
+    job c 0 1 7 2
+    job d 0 2 2 2
+    job e 0 2 6 6
+    extend 2 a 9
+    """
+
+  output = """
+    a running 0 7
+    b running 0 5
+    d queued 5 7
+    e queued 7 13
+    """
+
+  expect run("--plan 2", input) == success(output)
+}
+
+test "example: a later extension doesn't change what an earlier one gets" with scenarios {
+  input = """
+    cores 4
+    job a 0 2 6 9
+    job b 0 1 5 30
+    job c 0 1 7 2
+    job d 0 2 2 2
+    job e 0 2 6 6
+    extend 2 a 9
+    extend 2 b 30
+    """
+
+  output = """
+    a running 0 7
+    b running 0 6
+    d queued 6 8
+    e queued 7 13
+    """
+
+  expect run("--plan 2", input) == success(output)
+}
+
+test "example: an extension that gains nothing doesn't reorder other jobs" with scenarios {
+  input = """
+    cores 3
+    job a 0 2 9 30
+    job b 0 1 12 6
+    job c 0 2 3 3
+    job d 0 1 6 6
+    job e 0 1 2 2
+    extend 6 a 30
+    """
+
+  output = """
+    a promised=0 start=0 end=9 wait=0 displaced=0 status=timeout
+    b promised=0 start=0 end=6 wait=0 displaced=0 status=done
+    c promised=9 start=9 end=12 wait=9 displaced=0 status=done
+    d promised=12 start=6 end=12 wait=6 displaced=0 status=done
+    e promised=12 start=12 end=14 wait=12 displaced=0 status=done
+    total jobs=5 makespan=14 mean_wait=5.40 utilization=90.48 lost=0
+    """
+
+  expect run("", input) == success(output)
+}
+
+test "example: an extension uses the cores of a job that is done in that second" with scenarios {
+  input = "cores 4\njob a 0 2 10 15\njob b 0 2 20 6\njob c 1 2 5 5\nextend 6 a 20\n"
+  output = """
+    a promised=0 start=0 end=15 wait=0 displaced=0 status=done
+    b promised=0 start=0 end=6 wait=0 displaced=0 status=done
+    c promised=10 start=6 end=11 wait=5 displaced=0 status=done
+    total jobs=3 makespan=15 mean_wait=1.67 utilization=86.67 lost=0
+    """
+
+  expect run("", input) == success(output)
+}
+
+test "example: an outage in an extension's second can kill another job" with scenarios {
+  input = "cores 4\njob a 0 2 10 15\njob b 1 2 100 100\nfail 10 2 5\nextend 10 a 11\n"
+  output = """
+    a promised=0 start=0 end=11 wait=0 displaced=0 status=timeout
+    b promised=1 start=11 end=111 wait=10 displaced=1 status=done
+    total jobs=2 makespan=111 mean_wait=5.00 utilization=50.00 lost=18
+    """
+
+  expect run("", input) == success(output)
+}
