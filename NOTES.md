@@ -1,7 +1,7 @@
 # Notes
 
 ## Open questions about the spec
-- What should an `extend` do if its time is already reserved for a queued job, or booked for a window? The ticket grants it in full, but that would overbook the machine or delay them, against rules 2, 4, 5 and 9. So the job gets only the time up to the clash, which may be none, with no error (R21). That's so even if the queued job could move later and still start by its P. Should an `extend` displace queued jobs instead, as a window does? Today it only can in a second when R9 applies anyway.
+None.
 
 ## Rules that must always hold
 1. My job is promised the earliest start at which it fits (P1).
@@ -14,14 +14,15 @@
 8. A window never kills my job. Jobs are killed only in a second when an outage begins (P7).
 9. My window never opens before its START. Once it's booked, it never moves earlier, and only an outage can delay it (P8).
 10. An `extend` never lowers my job's estimate, and never stops or restarts it (P9).
-11. Input without `extend` gives the same output as it did before that record was added, as fast.
+11. An `extend` takes only cores that nobody holds. What it gets doesn't depend on later `extend` records, or on outages and windows that become known in its second (P10).
+12. An `extend` that gains no time changes no output (P11).
+13. Input without `extend` gives the same output as it did before that record was added, at least as fast.
 
 ## Other rules that a user would notice
 - A byte outside ASCII is ignored inside a comment. Anywhere else it's `syntax`, and so is a byte-order mark.
 - An ID of over 64 characters is `syntax`.
 - `cores` counts toward the 100,000 records.
 - Output that can't be written is `error: cannot write output`, with exit 3, even if it's only that a pipe's reader has gone, as with `| head`.
-- A booked window stops an `extend` even if an outage in that same second goes on to kill the job or delay the window.
 - A CR ends a line only before an LF. Any other CR outside a comment is `syntax`.
 - Apart from `-` and `--plan`, any argument that starts with a dash is an unknown option. That includes `--help`, `--` and `--plan=3`.
 - If standard input can't be read, the error calls it `-`. Control characters in a file's name are escaped, so that the error stays on one line.

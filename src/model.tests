@@ -186,11 +186,11 @@ pub fn Model.step(edit self) {
   @release()
   @extend()
   @end()
-  _ = @finish_step()
+  @finish_step()
 }
 
 // A step without R21, in which every extension is granted in full. Returns false if that takes a
-// booked window's cores, or has R10 move a reservation later.
+// booked window's or a reservation's cores.
 pub fn Model.step_without_limit(edit self) -> Bool {
   @now = @next_second()
   @shorten()
@@ -199,12 +199,13 @@ pub fn Model.step_without_limit(edit self) -> Bool {
   @end()
   keeps_windows =
     @windows.all(window => window.state is not :booked or @first_clash(window) is none)
-  keeps_reservations = @finish_step()
+  keeps_reservations = @in_queue_order(:queued).all(index => @fits(index, @jobs[index].start))
+  @finish_step()
   keeps_windows and keeps_reservations
 }
 
-// From R8 on. Returns false if R10 moved a reservation later.
-fn Model.finish_step(edit self) -> Bool {
+// From R8 on.
+fn Model.finish_step(edit self) {
   has_new_outage = @learn_outages()
   for edit window in @windows {
     if window.state is :booked { window.state = :lifted }  // Before R8, which doesn't count them.
@@ -213,7 +214,7 @@ fn Model.finish_step(edit self) -> Bool {
   @kill()
   has_new_window = @book()
   if has_new_outage or has_new_window { @repair() }
-  keeps_reservations = @compress()
+  @compress()
   @submit()
   for index in @in_queue_order(:queued) {
     if @jobs[index].start == @now { @jobs[index].state = :running }
@@ -222,8 +223,6 @@ fn Model.finish_step(edit self) -> Bool {
   for edit window in @windows {
     if window.state is :booked and window.start == @now { window.state = :open }
   }
-
-  keeps_reservations
 }
 
 fn Model.release(edit self) {
@@ -308,48 +307,16 @@ fn Model.extend(edit self) {
     if job.state is :running and @now - job.start >= job.runtime { job.has_hold = false }
   }
 
-  if not @will_repair() { @make_way() }
-  queue = @in_queue_order(:queued)
-  for index in queue { @jobs[index].has_hold = not @will_repair() }
   for (index, estimate) in @extensions() {
     job = copy @jobs[index]
     end = @room_until(index, max(job.start + job.estimate, @now), job.start + estimate)
     @jobs[index].estimate = max(job.estimate, end - job.start)
   }
-
-  for index in queue { @jobs[index].has_hold = true }
-}
-
-fn Model.will_repair(self) -> Bool {
-  @records.any(record => record is :outage(time, _, _) and time == @now)
-    or @windows.any(window => window.state is :unknown and window.time == @now)
 }
 
 fn Model.extend_in_full(edit self) {
   for (index, estimate) in @extensions() {
     @jobs[index].estimate = max(@jobs[index].estimate, estimate)
-  }
-}
-
-fn Model.make_way(edit self) {
-  estimates = @jobs.map(job => job.estimate)
-  @extend_in_full()
-  loop {
-    before = @jobs.map(job => job.start)
-    for index in @in_queue_order(:queued) { @move_earlier(index) }
-    if @jobs.map(job => job.start) == before { break }
-  }
-
-  for index, estimate in estimates { @jobs[index].estimate = estimate }
-}
-
-// The job only needs room before its old start.
-fn Model.move_earlier(edit self, index: Int) {
-  var start = @now
-  while start < @jobs[index].start {
-    end = min(start + @jobs[index].estimate, @jobs[index].start)
-    if @room_until(index, start, end) == end { @jobs[index].start = start }
-    start = if @pace is :skipping { @next_change(start) } else { start + 1 }
   }
 }
 
@@ -426,16 +393,11 @@ fn Model.repair(edit self) {
   }
 }
 
-fn Model.compress(edit self) -> Bool {
-  var keeps_reservations = true
+fn Model.compress(edit self) {
   loop {
     before = @jobs.map(job => job.start)
-    for index in @in_queue_order(:queued) {
-      @reserve(index)
-      if @jobs[index].start > before[index] { keeps_reservations = false }
-    }
-
-    if @jobs.map(job => job.start) == before { return keeps_reservations }
+    for index in @in_queue_order(:queued) { @reserve(index) }
+    if @jobs.map(job => job.start) == before { return }
   }
 }
 

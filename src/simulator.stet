@@ -461,10 +461,15 @@ fn Simulator.extend_jobs(edit self) -> Int? {
   claim @has_runs_of(old self)
   claim @has_promises_of(old self) and @has_displacements_of(old self)
   claim if (old self).knows_of_freed_time() { @knows_of_freed_time() }
-  claim @plan.is_within_capacity_from(result else @now)
+  claim @is_within_capacity()
   claim @has_room_for_runs() by { part_holds_less(@running_holds(), @plan.holds) }
   claim @plan.has_capacity_of(old @plan)
   claim result is none or @outages.last()?.time == @now or @calendar.announces_at(@now)
+
+  // P10: every reservation stays where it is, so an extension only has spare cores to take.
+  claim every rank, progress in old @jobs {
+    progress.state is :running or @plan.holds[rank] == (old @plan.holds)[rank]
+  }
 
   var due = List<NewEstimate>()
   while @extensions.last() is some(extension) and extension.time == @now {

@@ -121,10 +121,10 @@ test "an extension can use the cores of a job that is done in that second" {
   expect times(input) == [(0, 0, 12), (0, 0, 5), (5, 5, 8)]
 }
 
-test "reservations that move up in that second make way for an extension" {
+test "a reservation stops an extension where it stands, even if it moves up in that second" {
   input = "cores 2\njob a 0 1 10 30\njob b 0 1 10 5\njob c 0 1 2 2\njob d 0 1 2 2\njob e 0 2 3 3\n"
   expect times(input + "extend 5 a {each(12, 20)}")
-    == [(0, 0, 12), (0, 0, 5), (10, 5, 7), (10, 7, 9), (12, 12, 15)]
+    == [(0, 0, 10), (0, 0, 5), (10, 5, 7), (10, 7, 9), (12, 10, 13)]
 }
 
 test "an extension doesn't bring R10 ahead of that second's repair" {
@@ -135,12 +135,12 @@ test "an extension doesn't bring R10 ahead of that second's repair" {
   expect (outcome.run.start, outcome.displaced) == (7, 0)
 }
 
-test "an extension displaces a job only in a second that has a repair anyway" {
+test "an extension displaces no job, even in a second that has a repair" {
   input = "cores 3\njob a 0 2 5 30\njob b 0 2 3 3\nextend 5 a 12\n"
-  displaced = replay(workload.parse(input + each("fail 5 1 1", "window m 5 50 1 1"))).outcomes[1]
-  expect (displaced.promised, displaced.run.start, displaced.displaced) == (5, 12, 1)
-  expect times(input + each("fail 4 1 9", "window m 5 50 1 1\nrelease 5 m"))
-    == [(0, 0, 5), (5, 5, 8)]
+    + each("fail 5 1 1", "window m 5 50 1 1", "fail 4 1 9", "window m 5 50 1 1\nrelease 5 m")
+
+  expect times(input) == [(0, 0, 5), (5, 5, 8)]
+  expect replay(workload.parse(input)).outcomes[1].displaced == 0
 }
 
 test "an extension doesn't delay a window, even in a second that has a repair" {
@@ -368,7 +368,7 @@ fn compare_every_second(sample: Sample) {
   expect report.replay_text(replay(input), input.cores) == expected.report()
 }
 
-test "an extension is granted in full wherever that delays no reservation or window" (seed: u64) {
+test "an extension is granted in full wherever it meets no reservation or window" (seed: u64) {
   sample = small_workload_with_extensions(seed)
   var simulator = Simulator(sample.input()), expected = sample.model(:skipping)
   while not expected.is_finished() {
@@ -379,6 +379,97 @@ test "an extension is granted in full wherever that delays no reservation or win
       expect report.plan_text(simulator.placements(expected.now)) == unlimited.plan()
     }
   }
+}
+
+// The workload with only the first `count` extensions to be applied.
+fn with_first_extensions(input: Workload, count: Int) -> Workload {
+  Workload { ..input, extensions: input.extensions.sorted_by(extension => extension.time)[..count] }
+}
+
+// The workload without the outages and windows that become known from `time` on.
+fn known_before(input: Workload, time: Int) -> Workload {
+  // A window is put off instead, since a release names it by its place.
+  windows = input.windows.map(window => {
+    if window.time < time { return window }
+    workload.Window { ..window, time: 4_000_000_000, start: 4_000_000_000 }
+  })
+
+  Workload { ..input, windows, outages: input.outages.filter(outage => outage.time < time) }
+}
+
+// How much of its estimate this extension's job has left after that second, if it was running.
+fn time_left(input: Workload, extension: NewEstimate) -> Int? {
+  var simulator = Simulator(input)
+  simulator.run_through(extension.time - 1)
+  rank = simulator.ranks[extension.job_index]
+  if simulator.jobs[rank].state is not :running { return none }
+
+  start = simulator.plan.hold(rank).start
+  simulator.run_through(extension.time)
+  max(start + simulator.jobs[rank].estimate - extension.time, 0)
+}
+
+// The plan after each second until the last job ends, and then the report.
+fn all_output(input: Workload) -> List<Text> {
+  result = replay(input)
+  var simulator = Simulator(input), output = List<Text>()
+  for time in 0..=(result.outcomes.map(outcome => outcome.run.end).max() else 0) {
+    simulator.run_through(time)
+    output.push(report.plan_text(simulator.placements(time)))
+  }
+
+  output + [report.replay_text(result, input.cores)]
+}
+
+// Running jobs ask for more time in the second when another ends early, ahead of a queue.
+fn crowded_extensions(seed: u64) -> Sample {
+  var rng = random.new(seed), sample = Sample(4 + rng.below(3))
+  time = 1 + rng.below(3)
+  sample.add_job(0, 1 + rng.below(2), 5 + rng.below(10), time)
+  widest = each(2, 3)
+  for job in 1..=12 {
+    sample.add_job(0, 1 + rng.below(widest), 2 + rng.below(8), 30)
+    if job <= 4 { sample.add_extension(time, job, 5 + rng.below(20)) }
+  }
+
+  if rng.below(4) == 0 { sample.add_outage(time, 1, 1 + rng.below(5)) }
+  if rng.below(4) == 0 {
+    _ = sample.add_window(time, time + rng.below(40), 1, 1 + rng.below(5))
+  }
+
+  sample
+}
+
+test "P10: what an extension gets doesn't depend on later ones" (seed: u64) {
+  input = each(small_workload_with_extensions(seed), crowded_extensions(seed)).input()
+  extensions = input.extensions.sorted_by(extension => extension.time)
+  for at, extension in extensions {
+    is_extended_again = extensions[at + 1..].any(
+      later => later.time == extension.time and later.job_index == extension.job_index
+    )
+
+    if is_extended_again { continue }
+    expect time_left(input, extension) == time_left(with_first_extensions(input, at + 1), extension)
+  }
+}
+
+test "P10: what an extension gets doesn't depend on that second's outages and windows" (seed: u64) {
+  input = each(small_workload_with_extensions(seed), crowded_extensions(seed)).input()
+  for extension in input.extensions {
+    expect time_left(input, extension) == time_left(known_before(input, extension.time), extension)
+  }
+}
+
+test "P11: an extension that gains no time changes no output" (seed: u64) {
+  input = each(small_workload_with_extensions(seed), crowded_extensions(seed)).input()
+  var gaining = List<NewEstimate>()
+  for at, extension in input.extensions.sorted_by(extension => extension.time) {
+    before = time_left(with_first_extensions(input, at), extension)
+    after = time_left(with_first_extensions(input, at + 1), extension)
+    if after != before { gaining.push(extension) }
+  }
+
+  expect all_output(input) == all_output(Workload { ..input, extensions: gaining })
 }
 
 test "the model gives the same answers when it skips" (seed: u64) {
