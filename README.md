@@ -30,6 +30,10 @@ its cores (R21). Here a asks for 20 seconds and gets 12, since c was promised th
     c promised=12 start=12 end=17 wait=11 displaced=0 status=done
     total jobs=3 makespan=17 mean_wait=3.67 utilization=100.00 lost=0
 
+The job may get no more time at all, with no error or notice. What it does get is then held like any
+other time. So an outage in that second or later may kill or displace another job, or delay a
+window, that would have been safe without the extension.
+
 ## What's proved
 
 Each proof is about the calls that return, so none rules out a panic. The proofs cover what the
@@ -82,11 +86,11 @@ What's proved is this:
   and that a release ends the right window at the right second, is only tested.
 - **P9:** an estimate only falls in a second that has a `shorten`. Applying an `extend` lowers no
   estimate, raises only a running job's, and stops or restarts no job that isn't done.
-- **Applying an `extend` moves no window, and makes no reservation later.** But in a second with an
-  outage or an announcement it may take reserved time, and R9 then displaces the job that had it.
-  An outage may also delay a window that would have fit without the extension.
+- **Part of P10:** applying an `extend` moves no window and no reservation, and puts no second over
+  capacity.
 - **Part of R21:** a job gets no more time than was asked for. It gets less only if that time is
-  already past, or one more second wouldn't fit. Which other holds count against it is only tested.
+  already past, or one more second wouldn't fit. That a job that's done in that second no longer
+  counts against it is only tested.
 - **Skipping R10 when no time was freed changes nothing:** after every step no reservation has an
   earlier fit, so a pass would move nothing.
 - **Repairing only part of the queue changes nothing:** the reservations that are kept are exactly
@@ -128,8 +132,10 @@ The program panics, and prints no report, if one of these is broken.
   - with up to 12 extensions added to each kind of workload but those last six, mostly in seconds
     when something else happens too
 - **That an extension is granted in full if it's in nobody's way,** which means that it takes no
-  booked window's cores and wouldn't have R10 move a job later. Each such step is compared with one
-  that has no R21.
+  booked window's or reservation's cores. Each such step is compared with one that has no R21.
+- **P11, and the rest of P10.** Small random workloads are run again without the extensions that
+  gained nothing, without later extensions, and without the outages and windows that aren't known
+  yet.
 - **Inputs of 100,000 records.** test/largest.sh checks every line of output for ten of them. They
   are regular enough to work out by formula, so no irregular queue of over 300 jobs is compared.
 - **Reading the input.** Random workloads are written in random layouts, and have to read back the
@@ -176,8 +182,6 @@ jobs have drained. So 5,000 such outages and 5,000 windows, all during one job, 
 grows with their product.
 
 Extensions cost little: 88,000 mixed jobs on a machine that is 80% busy take 0.4 s, with or without
-an extension for every tenth. But one that doesn't fit, in a second with an outage or an
-announcement, lifts every reservation before the end that it asks for. So 5,000 of those, each
-reaching past 5,000 queued jobs, take 10 s, and that too grows with their product.
+an extension for every tenth.
 
 The whole input is held in memory, and a line needs 16 more bytes for each blank outside a comment.

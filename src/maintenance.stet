@@ -89,18 +89,6 @@ pub fn Calendar.new(windows: [Window], releases: [Release]) -> Calendar {
 
 pub fn Calendar.next_announcement(self) -> Int? { @entries[try @unannounced.last()].window.time }
 
-// Whether a window is to be booked for the first time in this second, once its releases are done.
-pub fn Calendar.has_new_window(self, now: Int) -> Bool {
-  claim if result { @announces_at(now) }
-
-  for index in reverse @unannounced {
-    if @entries[index].window.time != now { break }
-    if not @entries[index].has_had_release { return true }
-  }
-
-  false
-}
-
 pub fn Calendar.next_release(self) -> Int? { @releases.last()?.time }
 
 // R17. Returns whether any time was freed.
@@ -150,7 +138,6 @@ pub fn Calendar.announce(edit self, edit plan: Plan, now: Int) -> List<Int> {
     if (old plan).is_within_capacity(time) { plan.is_within_capacity(time) }
   }
 
-  claim plan.only_lost_spare_cores(old plan, now)
   claim result.is_empty() or (old self).announces_at(now)
 
   var unbooked = List<Int>()

@@ -66,20 +66,6 @@ pub spec fn Plan.is_within_capacity_from(self, start: Int) -> Bool {
   }
 }
 
-// Whether each second that has more cores held than in `before` is within capacity.
-pub spec fn Plan.only_took_spare_cores(self, before: [Span?]) -> Bool {
-  every time: Int {
-    held(@holds, time) <= max(held(before, time), @capacity(time))
-  }
-}
-
-// Whether each second from `start` on that has less capacity than in `before` is still within it.
-pub spec fn Plan.only_lost_spare_cores(self, before: Plan, start: Int) -> Bool {
-  every time: Int {
-    time < start or @capacity(time) >= before.capacity(time) or @is_within_capacity(time)
-  }
-}
-
 // Whether a hold fits beside `others` at no earlier start from `now` on.
 pub spec fn Plan.has_no_earlier_fit(self, others: [Span?], now: Int, hold: Span) -> Bool {
   every start in now..hold.start {
@@ -159,17 +145,6 @@ pub fn Plan.add_outage(edit self, outage: Span) {
   @timeline.add(outage.start, outage.end, outage.cores)
 }
 
-// Takes back the outages after the first `count`, which only stood in for cores that were wanted.
-fn Plan.truncate_outages(edit self, count: Size) {
-  require count <= @outages.size
-  claim @outages == (old @outages)[..count]
-
-  while @outages.size > count {
-    outage = @outages.remove(@outages.size - 1)
-    @timeline.add(outage.start, outage.end, -outage.cores)
-  }
-}
-
 // Replaces or removes a window's seconds, whether or not the holds still fit.
 pub fn Plan.set_window(edit self, index: Int, window: Span?) {
   require 0 <= index < @windows.size
@@ -228,7 +203,6 @@ pub fn Plan.compress(edit self, now: Int, queue: [Int]) {
     if (old self).is_within_capacity(time) { @is_within_capacity(time) }
   }
 
-  claim @only_took_spare_cores(old @holds)
   claim every rank in queue { @is_settled(now, rank) }
   claim terminates
 
@@ -237,28 +211,6 @@ pub fn Plan.compress(edit self, now: Int, queue: [Int]) {
 
     if not @compress_once(now, queue) { return }
   }
-}
-
-// R21: compresses as if the spans in `wanted` were taken, whether or not they fit.
-pub fn Plan.compress_around(edit self, now: Int, queue: [Int], wanted: [Span]) {
-  proved require is_in_queue_order(queue)
-  claim @has_capacity_of(old self) and @holds.size == old @holds.size
-  claim every rank, hold in @holds { is_same_or_earlier(hold, (old @holds)[rank], now) }
-  claim every rank, hold in @holds { queue.has(rank) or hold == (old @holds)[rank] }
-  claim @only_took_spare_cores(old @holds)
-  claim if wanted.is_empty() {
-    every rank in queue { @is_settled(now, rank) }
-  }
-
-  known = @outages.size
-  for done, span in wanted {
-    invariant @outages == old @outages + wanted[..done]
-
-    @add_outage(span)
-  }
-
-  @compress(now, queue)
-  @truncate_outages(known)
 }
 
 // P2: one pass of R10 over the reservations of the jobs in `queue`. Returns whether any moved.
@@ -270,7 +222,6 @@ pub fn Plan.compress_once(edit self, now: Int, queue: [Int]) -> Bool {
     if (old self).is_within_capacity(time) { @is_within_capacity(time) }
   }
 
-  claim @only_took_spare_cores(old @holds)
   claim result == (@holds != old @holds)
   claim if result {
     total_wait(@holds, now) < total_wait(old @holds, now)
@@ -309,7 +260,6 @@ fn Plan.move_to_earliest_fit(edit self, now: Int, rank: Int) -> Bool {
     if (old self).is_within_capacity(time) { @is_within_capacity(time) }
   }
 
-  claim @only_took_spare_cores(old @holds)
   claim @is_settled(now, rank)
   claim if (old self).is_within_capacity_from(now) and (old self).is_settled(now, rank) {
     not result
@@ -345,21 +295,6 @@ pub fn Plan.has_room_for(self, span: Span) -> Bool {
 
   room = @cores - span.cores
   @timeline.first_gap(room, span.end - span.start, span.start, span.end) == span.start
-}
-
-// Whether these spans all fit at once. It leaves the plan as it was.
-pub fn Plan.has_room_for_all(edit self, spans: [Span]) -> Bool {
-  claim @has_capacity_of(old self) and @holds == old @holds
-
-  known = @outages.size
-  var has_room = true
-  for span in spans {
-    has_room = has_room and @has_room_for(span)
-    @add_outage(span)
-  }
-
-  @truncate_outages(known)
-  has_room
 }
 
 // R21: returns the first second of this span at which it doesn't fit beside all the holds, or else

@@ -3,8 +3,8 @@
 import sorted { SortedMap }
 import ./maintenance { Calendar, WindowOutcome }
 import ./plan {
-  Plan, Reservation, Span, failed, fits_until_horizon, held, held_at_most, is_in_queue_order,
-  is_part_of, late_reservations_can_stay, part_holds_less, stays_settled,
+  Plan, Reservation, Span, failed, fits_until_horizon, held, is_in_queue_order, is_part_of,
+  late_reservations_can_stay, stays_settled,
 }
 import ./workload { Job, Outage, NewEstimate, Workload }
 
@@ -157,13 +157,6 @@ type Simulator {
 // P5: the running and reserved jobs are within capacity, now and at every later second.
 spec fn Simulator.is_within_capacity(self) -> Bool { @plan.is_within_capacity_from(@now) }
 
-// The same for the running jobs alone, which holds even while an extension overlaps reservations.
-spec fn Simulator.has_room_for_runs(self) -> Bool {
-  every time: Int {
-    if time >= @now { held(@running_holds(), time) <= @plan.capacity(time) }
-  }
-}
-
 // R2: the capacity is the workload's. The plan has N, and each outage counts once, either in the
 // plan or among those still to come.
 spec fn Simulator.has_machine_of(self, input: Workload) -> Bool {
@@ -230,7 +223,7 @@ spec fn Simulator.has_runs_of(self, before: Simulator) -> Bool {
 }
 
 // P9: whether no job is worse off than in `before`. No estimate is lower, and only a running job's
-// is higher. A job that isn't done keeps its state and its hold, which starts no later.
+// is higher. A job that isn't done keeps its state and its hold's start.
 spec fn Simulator.only_extends(self, before: Simulator) -> Bool {
   @jobs.size == before.jobs.size == @plan.holds.size == before.plan.holds.size
     and every rank, progress in @jobs {
@@ -242,7 +235,7 @@ spec fn Simulator.only_extends(self, before: Simulator) -> Bool {
           (earlier.state is :running and @now - hold.start >= earlier.job.runtime)
             or (progress.state == earlier.state
               and @plan.holds[rank] is some(kept)
-              and kept.start <= hold.start)
+              and kept.start == hold.start)
         }
     }
 }
@@ -391,15 +384,11 @@ fn Simulator.step(edit self, now: Int) {
   @now = now
   @shorten_jobs()
   @release_windows()
-  extension_end = @extend_jobs()
+  @extend_jobs()
   @end_jobs()
   outage_end = @begin_outages()
   announced = @announce_windows()
-  proof part_holds_less(@running_holds(), @plan.holds)
-  if extension_end is not none or outage_end is not none or not announced.is_empty() {
-    @repair(extension_end, outage_end, announced)
-  }
-
+  if outage_end is not none or not announced.is_empty() { @repair(outage_end, announced) }
   @compress()
   @submit_jobs()
   @start_jobs()
@@ -453,136 +442,27 @@ fn Simulator.release_windows(edit self) {
   if @calendar.release(edit @plan, @now) { @has_freed_time = true }
 }
 
-// R20 and R21. If it leaves reservations for R9 to repair, it returns a time from which the holds
-// are still within capacity.
-fn Simulator.extend_jobs(edit self) -> Int? {
-  proved require @is_within_capacity()
+// R20.
+fn Simulator.extend_jobs(edit self) {
   claim @only_extends(old self)
   claim @has_runs_of(old self)
   claim @has_promises_of(old self) and @has_displacements_of(old self)
   claim if (old self).knows_of_freed_time() { @knows_of_freed_time() }
-  claim @is_within_capacity()
-  claim @has_room_for_runs() by { part_holds_less(@running_holds(), @plan.holds) }
-  claim @plan.has_capacity_of(old @plan)
-  claim result is none or @outages.last()?.time == @now or @calendar.announces_at(@now)
 
-  // P10: every reservation stays where it is, so an extension only has spare cores to take.
+  // P10: every window and reservation stays where it is, and still has its cores.
+  claim @plan.has_capacity_of(old @plan)
+  claim if (old self).is_within_capacity() { @is_within_capacity() }
   claim every rank, progress in old @jobs {
     progress.state is :running or @plan.holds[rank] == (old @plan.holds)[rank]
   }
 
-  var due = List<NewEstimate>()
-  while @extensions.last() is some(extension) and extension.time == @now {
-    due.push(extension)
-    @extensions.pop()
-  }
-
-  if due.is_empty() { return none }
+  if @extensions.last()?.time != @now { return }
 
   @end_done_jobs()
-  wanted = @wanted_time(due)
-  wanted_end = try wanted.map(span => span.end).max()
-
-  // If they all fit, the queue needn't be touched, which is slow when it's long.
-  if not @plan.has_room_for_all(wanted) {
-    if @will_repair() { return @extend_over_reservations(due, wanted_end) }
-    if @has_freed_time { @compress_around(wanted) }
+  while @extensions.last() is some(extension) and extension.time == @now {
+    @extend(@ranks[extension.job_index], extension.estimate)
+    @extensions.pop()
   }
-
-  @extend_each(due)
-  none
-}
-
-// Only the running jobs and the capacity limit these extensions, which end by `wanted_end`. Returns
-// a time from which the holds are still within capacity.
-fn Simulator.extend_over_reservations(
-  edit self,
-  extensions: [NewEstimate],
-  wanted_end: Int,
-) -> Int {
-  proved require @is_within_capacity()
-  claim @only_extends(old self)
-  claim @has_runs_of(old self)
-  claim @has_promises_of(old self) and @has_displacements_of(old self)
-  claim if (old self).knows_of_freed_time() { @knows_of_freed_time() }
-  claim @has_room_for_runs() and @plan.is_within_capacity_from(result)
-
-  lifted = @lift_reservations_before(wanted_end)
-  @extend_each(extensions)
-  spec extended = @plan.holds
-  horizon = @restore(lifted)
-  proof part_holds_less(@running_holds(), extended)
-  prove every time: Int { held(old @plan.holds, time) <= held(@plan.holds, time) } by {
-    held_at_most(old @plan.holds, time, @plan.holds, time)
-  }
-
-  proof stays_settled(old @plan, @plan, @now)
-  horizon
-}
-
-// Puts these reservations back, whether or not they fit. Returns a time by which they have all
-// ended.
-fn Simulator.restore(edit self, lifted: [Reservation]) -> Int {
-  proved require every reservation in lifted { @is_lifted(reservation) }
-  proved require is_in_queue_order(lifted.map(reservation => reservation.rank))
-  claim every reservation in lifted { @plan.holds[reservation.rank] == reservation.hold }
-  claim every rank, hold in @plan.holds {
-    hold == (old @plan.holds)[rank] or any reservation in lifted { reservation.rank == rank }
-  }
-
-  claim every time: Int {
-    if time >= result { held(@plan.holds, time) <= held(old @plan.holds, time) }
-  }
-
-  var end = @now
-  for at, reservation in lifted {
-    invariant is_heap(@starts.items(), is_sooner)
-    invariant every start in (old @starts).items() { @starts.items().has(start) }
-    invariant every done in lifted[..at] {
-      @plan.holds[done.rank] == done.hold and @starts.items().has((done.hold.start, done.rank))
-    }
-
-    invariant every time: Int {
-      if time >= end { held(@plan.holds, time) <= held(old @plan.holds, time) }
-    }
-
-    @plan.set_hold(reservation.rank, reservation.hold)
-    @starts.push((reservation.hold.start, reservation.rank), is_sooner)
-    end = max(end, reservation.hold.end)
-  }
-
-  end
-}
-
-fn Simulator.extend_each(edit self, extensions: [NewEstimate]) {
-  claim @only_extends(old self)
-  claim @has_runs_of(old self)
-  claim @has_promises_of(old self) and @has_displacements_of(old self)
-  claim if (old self).is_within_capacity() { @is_within_capacity() }
-  claim if (old self).knows_of_freed_time() { @knows_of_freed_time() }
-  claim every time: Int { held(@plan.holds, time) >= held(old @plan.holds, time) }
-  claim every rank, progress in @jobs {
-    progress.state == (old @jobs)[rank].state
-      and (progress.state is :running or @plan.holds[rank] == (old @plan.holds)[rank])
-  }
-
-  for extension in extensions { @extend(@ranks[extension.job_index], extension.estimate) }
-}
-
-// Whether R9 applies later in this second.
-fn Simulator.will_repair(self) -> Bool {
-  @outages.last()?.time == @now or @calendar.has_new_window(@now)
-}
-
-// What these extensions would add to the holds, if each were granted in full.
-fn Simulator.wanted_time(self, extensions: [NewEstimate]) -> List<Span> {
-  var longest = Map<Int, Int>()
-  for extension in extensions {
-    edit estimate = longest.get_or_insert(@ranks[extension.job_index], 0)
-    estimate = max(estimate, extension.estimate)
-  }
-
-  longest.filter_map((rank, estimate) => @added_time(rank, estimate))
 }
 
 // R21: gives a running job as much of this estimate as fits beside the plan's other holds.
@@ -592,7 +472,7 @@ fn Simulator.extend(edit self, rank: Int, estimate: Int) {
   claim @has_runs_of(old self)
   claim if (old self).is_within_capacity() { @is_within_capacity() }
   claim if (old self).knows_of_freed_time() { @knows_of_freed_time() }
-  claim every time: Int { held(@plan.holds, time) >= held(old @plan.holds, time) }
+  claim @plan.holds == (old @plan.holds).with_item_at(rank, @plan.holds[rank])
 
   // The job gets no more than it asks for, and only less if that's in the past, or if its next
   // second has no room for it.
@@ -618,27 +498,17 @@ fn Simulator.added_time(self, rank: Int, estimate: Int) -> Span? {
 
 // R7.
 fn Simulator.end_jobs(edit self) {
-  claim is_part_of(@plan.holds, old @plan.holds)
-  claim every time: Int { held(@plan.holds, time) <= held(old @plan.holds, time) }
-  claim if (old self).has_room_for_runs() { @has_room_for_runs() }
   claim @has_runs_of(old self)
   claim @has_promises_of(old self) and @has_displacements_of(old self)
   claim if (old self).is_within_capacity() { @is_within_capacity() }
   claim if (old self).knows_of_freed_time() { @knows_of_freed_time() }
 
-  while @ends.first()?.key is some((time, rank)) and time <= @now {
-    invariant every other, hold in @plan.holds {
-      hold is none or @jobs[other] == (old @jobs)[other]
-    }
-
-    @end(rank)
-  }
-
-  proof part_holds_less(@running_holds(), (old self).running_holds())
+  while @ends.first()?.key is some((time, rank)) and time <= @now { @end(rank) }
 }
 
 // The part of R7 that no extension can change, so it can come first and free their cores.
 fn Simulator.end_done_jobs(edit self) {
+  claim is_part_of(@plan.holds, old @plan.holds)
   claim @only_extends(old self)
   claim @has_runs_of(old self)
   claim @has_promises_of(old self) and @has_displacements_of(old self)
@@ -664,10 +534,11 @@ fn Simulator.is_done(self, rank: Int) -> Bool {
   @now - @plan.hold(rank).start >= @jobs[rank].job.runtime
 }
 
-// Adds this second's outages to the plan. Returns a time from which they only take cores that were
-// spare, or none if they took no others.
+// Adds this second's outages to the plan. Returns a time from which the holds are still within
+// capacity, or none if the outages only took cores that were spare.
 fn Simulator.begin_outages(edit self) -> Int? {
-  claim @plan.only_lost_spare_cores(old @plan, result else @now)
+  proved require @is_within_capacity()
+  claim @plan.is_within_capacity_from(result else @now)
   claim if result is some(horizon) { horizon > @now }
   claim every time: Int { @cores_out(time) == (old self).cores_out(time) }
   claim @outages.size <= old @outages.size and @outages == (old @outages)[..@outages.size]
@@ -680,7 +551,7 @@ fn Simulator.begin_outages(edit self) -> Int? {
 
   var horizon: Int? = none
   while @outages.last() is some(outage) and outage.time == @now {
-    invariant @plan.only_lost_spare_cores(old @plan, horizon else @now)
+    invariant @plan.is_within_capacity_from(horizon else @now)
 
     span = Span { start: @now, end: @now + outage.duration, cores: outage.cores }
     if not @plan.has_room_for(span) { horizon = max(horizon else @now, span.end) }
@@ -695,7 +566,6 @@ fn Simulator.begin_outages(edit self) -> Int? {
 
 // Returns those of this second's windows that it takes a repair to book.
 fn Simulator.announce_windows(edit self) -> List<Int> {
-  claim @plan.only_lost_spare_cores(old @plan, @now)
   claim @calendar.follows(old @calendar) and is_part_of(old @plan.windows, @plan.windows)
   claim every time: Int {
     if (old @plan).is_within_capacity(time) { @plan.is_within_capacity(time) }
@@ -704,14 +574,14 @@ fn Simulator.announce_windows(edit self) -> List<Int> {
   claim if (old self).knows_of_freed_time() { @knows_of_freed_time() }
 
   unbooked = @calendar.announce(edit @plan, @now)
+  proof stays_settled(old @plan, @plan, @now)
   unbooked
 }
 
-// R8, R18 and R9. The two ends are the results of `extend_jobs` and `begin_outages`, and the
-// windows in `announced` have yet to be booked.
-fn Simulator.repair(edit self, extension_end: Int?, outage_end: Int?, announced: [Int]) {
-  proved require @plan.is_within_capacity_from(max(extension_end else @now, outage_end else @now))
-  proved require outage_end is not none or @has_room_for_runs()
+// R8, R18 and R9. `outage_end` is the result of `begin_outages`, and the windows in `announced`
+// have yet to be booked.
+fn Simulator.repair(edit self, outage_end: Int?, announced: [Int]) {
+  proved require @plan.is_within_capacity_from(outage_end else @now)
   proved require if outage_end is some(end) { end > @now }
   claim if outage_end is none { @has_runs_of(old self) }
   claim @calendar.follows(old @calendar)
@@ -730,8 +600,7 @@ fn Simulator.repair(edit self, extension_end: Int?, outage_end: Int?, announced:
   has_outage = outage_end is not none
   drained = @drained()
   windows = if has_outage { @lift_windows(drained) + announced } else { copy announced }
-  overload_end = max(extension_end else @now, outage_end else @now)
-  horizon = @calendar.latest_end(windows, drained, overload_end)
+  horizon = @calendar.latest_end(windows, drained, outage_end else @now)
   displaced = @keep_what_fits(horizon, has_outage, windows, drained)
   for rank in displaced.sorted() {
     @jobs[rank].displaced += 1
@@ -779,7 +648,7 @@ fn Simulator.keep_what_fits(
       if window is some(span) { span.start < @now or span.start >= drained }
     }
   } else {
-    @plan.is_within_capacity_from(horizon) and @has_room_for_runs()
+    @is_within_capacity()
   }
 
   claim has_outage or @has_runs_of(old self)
@@ -799,13 +668,7 @@ fn Simulator.keep_what_fits(
   lifted = @lift_reservations_before(horizon)
   killed = if has_outage { @kill_excess() } else { List<Int>() }
   prove @is_within_capacity() by {
-    if has_outage {
-      fits_until_horizon(@plan, @now, drained, horizon)
-    } else {
-      prove every time in @now..horizon { @plan.is_within_capacity(time) } by {
-        held_at_most(@plan.holds, time, (old self).running_holds(), time)
-      }
-    }
+    if has_outage { fits_until_horizon(@plan, @now, drained, horizon) }
   }
 
   @book_windows(windows, drained, horizon)
@@ -987,21 +850,10 @@ fn Simulator.compress(edit self) {
 
   if not @has_freed_time { return }
 
-  @compress_around([])
-  @has_freed_time = false
-}
-
-// R10's passes, which move no job into the time that extensions want.
-fn Simulator.compress_around(edit self, wanted: [Span]) {
-  claim @only_extends(old self)
-  claim @has_runs_of(old self)
-  claim if (old self).is_within_capacity() { @is_within_capacity() }
-  claim @plan.has_capacity_of(old @plan)
-  claim if wanted.is_empty() { @plan.is_compressed(@now) }
-
   queue = @queue.keys()
-  @plan.compress_around(@now, queue, wanted)
+  @plan.compress(@now, queue)
   @starts = Heap.of(queue.map(rank => (@plan.hold(rank).start, rank)), is_sooner)
+  @has_freed_time = false
 }
 
 // R11.

@@ -27,11 +27,6 @@ pub proof fn held_at_most(a: [Span?], a_time: Int, b: [Span?], b_time: Int) {
   }
 }
 
-pub proof fn part_holds_less(fewer: [Span?], all: [Span?]) {
-  require is_part_of(fewer, all)
-  claim every time: Int { held(fewer, time) <= held(all, time) }
-}
-
 // If all is within capacity now and from `horizon` on, and nothing starts in between, then all is
 // within capacity in between. A window may start in between once the running jobs have `drained`.
 pub proof fn fits_until_horizon(plan: Plan, now: Int, drained: Int, horizon: Int) {
