@@ -485,3 +485,32 @@ test "example: an outage in an extension's second can kill another job" with sce
 
   expect run("", input) == success(output)
 }
+
+test "example: a job that fits between no windows moves up after a shortening or a release"
+    with scenarios {
+  input = """
+    cores 4
+    window m 0 10 4 2
+    window n 0 20 4 2
+    window o 0 30 4 2
+    job a 1 1 10 3
+    job b 2 1 10 3
+    job c 3 4 6 2
+    job d 4 1 19 3
+    shorten 6 b 8
+    release 14 n
+    """
+
+  output = """
+    a promised=32 start=14 end=17 wait=13 displaced=0 status=done
+    b promised=32 start=12 end=15 wait=10 displaced=0 status=done
+    c promised=3 start=3 end=5 wait=0 displaced=0 status=done
+    d promised=32 start=32 end=35 wait=28 displaced=0 status=done
+    m window start=10 end=12 late=0 status=done
+    n window status=cancelled
+    o window start=30 end=32 late=0 status=done
+    total jobs=4 makespan=34 mean_wait=12.75 utilization=12.50 lost=0
+    """
+
+  expect run("", input) == success(output)
+}

@@ -513,6 +513,40 @@ test "extensions at large times match the model" (seed: u64) {
   _ = compare_with_model(with_extensions(sample, seed, 12))
 }
 
+// Regular stops, with jobs that just fit between them, or just don't. Some stops take only part of
+// the machine, and some are released or delayed, which can open a gap.
+fn workload_with_stops(seed: u64) -> Sample {
+  var rng = random.new(seed), sample = Sample(4)
+  period = 8 + rng.below(8)
+  notice = [3, period, 3 * period, 12 * period][rng.below(4)]
+  for stop in 1..=12 {
+    start = stop * period
+    id = sample.add_window(max(start - notice, 0), start, [1, 2, 4, 4, 4][rng.below(5)], 3)
+    if rng.below(4) == 0 {
+      sample.add_release(max(start + 2 - rng.below(notice), 0), id)
+    }
+
+    if rng.below(3) == 0 {
+      sample.add_outage(start - rng.below(4), 1, 1 + rng.below(period))
+    }
+  }
+
+  for job in 0..rng.below(70) {
+    submit = rng.below(10 * period)
+    estimate = [1 + rng.below(5), period - 4 + rng.below(4), 1 + rng.below(3 * period)][job % 3]
+    sample.add_job(submit, 1 + rng.below(3), estimate, 1 + rng.below(5))
+    if rng.below(6) == 0 {
+      sample.add_shortening(submit + rng.below(period), job, max(estimate - rng.below(4), 1))
+    }
+  }
+
+  sample
+}
+
+test "jobs that don't fit between the stops match the model" (seed: u64) {
+  _ = compare_with_model(with_extensions(workload_with_stops(seed), seed, Int(seed % 4)))
+}
+
 test "a long queue with windows matches the model" {
   set_time_limit(120s)
   expect compare_with_model(large_workload(u64(each(0..3)), 150, 40)) >= 100
