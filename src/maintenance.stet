@@ -91,15 +91,18 @@ pub fn Calendar.next_announcement(self) -> Int? { @entries[try @unannounced.last
 
 pub fn Calendar.next_release(self) -> Int? { @releases.last()?.time }
 
-// R17. Returns whether any time was freed.
-pub fn Calendar.release(edit self, edit plan: Plan, now: Int) -> Bool {
+// R17. Returns the end of the time that was freed, or `now` if none was.
+pub fn Calendar.release(edit self, edit plan: Plan, now: Int) -> Int {
   proved require @describes(plan.windows, now)
   claim @describes(plan.windows, now)
     and @follows(old self)
     and plan.has_all_but_windows_of(old plan)
   claim every time: Int { plan.out_of_service(time) <= (old plan).out_of_service(time) }
-  claim result or identical(plan, old plan)
-  claim if result { (old self).next_release() == now }
+  claim every time: Int {
+    if time >= result { plan.out_of_service(time) == (old plan).out_of_service(time) }
+  }
+
+  claim (old self).next_release() == now or identical(plan, old plan)
   claim every index, window in plan.windows {
     if window is some(span) {
       (old plan.windows)[index] is some(before) and before.start == span.start
@@ -111,18 +114,18 @@ pub fn Calendar.release(edit self, edit plan: Plan, now: Int) -> Bool {
     }
   }
 
-  var has_freed_time = false
+  var freed_until = now
   while @releases.last() is some(release) and release.time == now {
     index = release.window_index
     @releases.pop()
     @entries[index].has_had_release = true
     if plan.windows[index] is some(span) and now < span.end {
       plan.set_window(index, if span.start < now { Span { ..span, end: now } } else { none })
-      has_freed_time = true
+      freed_until = max(freed_until, span.end)
     }
   }
 
-  has_freed_time
+  freed_until
 }
 
 // Books this second's windows for as long as they only take cores that are spare at their START,
@@ -161,7 +164,12 @@ pub fn Calendar.lift(edit self, edit plan: Plan, now: Int, drained: Int) -> List
   claim @describes(plan.windows, now) and plan.has_all_but_windows_of(old plan)
   claim @entries == old @entries
   claim every time: Int { plan.out_of_service(time) <= (old plan).out_of_service(time) }
-  claim if result.is_empty() { identical(plan, old plan) }
+  claim every time: Int {
+    if @will_end_by(result, now, time) {
+      plan.out_of_service(time) == (old plan).out_of_service(time)
+    }
+  }
+
   claim every index, window in plan.windows {
     window == (old plan.windows)[index]
       or (window is none

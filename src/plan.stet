@@ -2,6 +2,8 @@
 // Nothing here knows a job's runtime or a future record (R2).
 part proofs/plan
 
+import ./agenda { Agenda, no_time }
+import ./stops { Stops, rules_out }
 import ./timeline { Timeline }
 
 // Some cores for the seconds start..end: a job's hold, an outage or a window.
@@ -15,12 +17,30 @@ pub type Plan {
   pub readonly outages: List<Span>,
   pub readonly windows: List<Span?>,  // In input order, for each that is booked or has opened.
   pub readonly holds: List<Span?>,    // By rank, for each job that is running or reserved.
+  pub readonly now: Int = -1,         // R10 moves no job to a start before this.
   timeline: Timeline,
+  stops: Stops,
+  // For each hold, a time before which the windows alone leave it no start. R10 passes over a job
+  // until time is freed beyond that, so those that don't fit between the stops cost it nothing.
+  not_before: Agenda,
 }
   // The timeline is only an index of the outages, windows and holds, and is never out of date.
   claim every time: Int {
     @timeline.load(time) == @out_of_service(time) + held(@holds, time)
   }
+
+  // `not_before` never hides a start from R10, and has a time for every job that could move.
+  claim @stops.tracks(@windows) and @not_before.times.size == @holds.size
+  claim every rank, hold in @holds {
+    is_kept_out(hold, @stops.windows, @cores, @now, @not_before.times[rank])
+      and if hold is some(span) and span.start > @now { @not_before.times[rank] < no_time }
+  }
+
+// Whether the windows alone block each earlier start for this hold in from..until.
+spec fn is_kept_out(hold: Span?, windows: [Span?], cores: Int, from: Int, until: Int) -> Bool {
+  span = hold else return true
+  rules_out(windows, cores - span.cores, span.end - span.start, from, min(until, span.start))
+}
 
 pub spec fn Span.cores_at(self, time: Int) -> Int {
   if @start <= time < @end { @cores } else { 0 }
@@ -116,6 +136,13 @@ pub spec fn is_same_or_earlier(after: Span?, before: Span?, now: Int) -> Bool {
     and moved.cores == original.cores
 }
 
+// Whether each hold that lasted beyond `time` in `before` is as it was.
+pub spec fn keeps_holds_after(after: [Span?], before: [Span?], time: Int) -> Bool {
+  after.size == before.size and every rank, hold in before {
+    if hold is some(span) and span.end > time { after[rank] == hold }
+  }
+}
+
 // The seconds that the reservations still have to wait, added up. Every move lowers this, which is
 // why R10 ends.
 pub spec fn total_wait(holds: [Span?], now: Int) -> Int {
@@ -131,11 +158,22 @@ pub fn Plan.new(cores: Int, job_count: Size, window_count: Size = 0) -> Plan {
     windows: List.filled(window_count, none),
     holds: List.filled(job_count, none),
     timeline: Timeline(),
+    stops: Stops(window_count),
+    not_before: Agenda(job_count),
   }
 }
 
 pub fn Plan.hold(self, rank: Int) -> Span {
   @holds[rank] else panic("a running or reserved job has a hold")
+}
+
+pub fn Plan.advance_to(edit self, now: Int) {
+  require now >= @now
+  claim every from: Int {
+    if from >= now and (old self).is_compressed(old @now) { @is_compressed(from) }
+  }
+
+  @now = now
 }
 
 pub fn Plan.add_outage(edit self, outage: Span) {
@@ -153,6 +191,7 @@ pub fn Plan.set_window(edit self, index: Int, window: Span?) {
   if @windows[index] is some(span) { @timeline.add(span.start, span.end, -span.cores) }
   if window is some(span) { @timeline.add(span.start, span.end, span.cores) }
   @windows[index] = window
+  @stops.note_change(index)
 }
 
 // Replaces or removes a job's hold, whether or not the new one fits.
@@ -163,6 +202,7 @@ pub fn Plan.set_hold(edit self, rank: Int, hold: Span?) {
   if @holds[rank] is some(span) { @timeline.add(span.start, span.end, -span.cores) }
   if hold is some(span) { @timeline.add(span.start, span.end, span.cores) }
   @holds[rank] = hold
+  if hold is some(span) and span.start > @now { @not_before.set(rank, Int.min_value()) }
 }
 
 // P1: returns the first start, from `now` on, at which a job fits beside all the holds.
@@ -193,99 +233,207 @@ pub spec fn Plan.can_book(self, window: Span, start: Int, drained: Int) -> Bool 
   @fits(@holds, start, min(start + window.end - window.start, drained), window.cores)
 }
 
-// R10: repeats whole passes until one moves nothing.
-pub fn Plan.compress(edit self, now: Int, queue: [Int]) {
-  proved require is_in_queue_order(queue)
+// R10: repeats whole passes until one moves nothing. `freed_until` is as in `compress_once`.
+pub fn Plan.compress(edit self, edit freed_until: Int) {
+  proved require @now <= freed_until and @is_compressed(freed_until)
   claim @has_capacity_of(old self) and @holds.size == old @holds.size
-  claim every rank, hold in @holds { is_same_or_earlier(hold, (old @holds)[rank], now) }
-  claim every rank, hold in @holds { queue.has(rank) or hold == (old @holds)[rank] }
+  claim every rank, hold in @holds { is_same_or_earlier(hold, (old @holds)[rank], @now) }
+  claim keeps_holds_after(@holds, old @holds, freed_until)
   claim every time: Int {
     if (old self).is_within_capacity(time) { @is_within_capacity(time) }
   }
 
-  claim every rank in queue { @is_settled(now, rank) }
+  claim @is_compressed(@now)
   claim terminates
 
   loop {
-    decreases total_wait(@holds, now)
+    decreases total_wait(@holds, @now)
 
-    if not @compress_once(now, queue) { return }
+    if not @compress_once(edit freed_until) { return }
   }
 }
 
-// P2: one pass of R10 over the reservations of the jobs in `queue`. Returns whether any moved.
-pub fn Plan.compress_once(edit self, now: Int, queue: [Int]) -> Bool {
+// P2: one pass of R10 over the reservations. Returns whether any moved.
+//
+// An earlier fit has to start before `freed_until`, which grows as each move frees its old time.
+pub fn Plan.compress_once(edit self, edit freed_until: Int) -> Bool {
+  proved require @now <= freed_until and @is_compressed(freed_until)
+  claim freed_until >= old freed_until and @is_compressed(freed_until)
   claim @has_capacity_of(old self) and @holds.size == old @holds.size
-  claim every rank, hold in @holds { is_same_or_earlier(hold, (old @holds)[rank], now) }
-  claim every rank, hold in @holds { queue.has(rank) or hold == (old @holds)[rank] }
+  claim every rank, hold in @holds { is_same_or_earlier(hold, (old @holds)[rank], @now) }
+  claim keeps_holds_after(@holds, old @holds, freed_until)
   claim every time: Int {
     if (old self).is_within_capacity(time) { @is_within_capacity(time) }
   }
 
   claim result == (@holds != old @holds)
   claim if result {
-    total_wait(@holds, now) < total_wait(old @holds, now)
+    total_wait(@holds, @now) < total_wait(old @holds, @now)
   } else {
-    every rank in queue { @is_settled(now, rank) }
+    @is_compressed(@now)
   }
 
-  claim if (old self).is_within_capacity_from(now) and (old self).is_compressed(now) { not result }
-  claim if is_in_queue_order(queue) {
-    every rank in queue { @took_turn(old @holds, now, rank) }
+  claim if (old self).is_within_capacity_from(@now) and (old self).is_compressed(@now) {
+    not result
   }
 
+  // That includes the jobs that it passes over.
+  claim every rank, hold in @holds { hold is none or @took_turn(old @holds, @now, rank) }
   claim terminates
 
-  var has_moved = false
-  for done, job in queue {
-    invariant @has_capacity_of(old self) and @holds.size == old @holds.size
-    invariant every rank, hold in @holds { queue[..done].has(rank) or hold == (old @holds)[rank] }
-    invariant if is_in_queue_order(queue) {
-      every rank in queue[..done] { @took_turn(old @holds, now, rank) }
-    }
+  @catch_up_with_windows()
+  var has_moved = false, next = 0
+  while @not_before.first_before(freed_until, next) is some(job) {
+    invariant 0 <= next <= @holds.size and @holds.size == old @holds.size
+    invariant @has_capacity_of(old self) and @stops.windows == @windows
+    invariant freed_until >= old freed_until and @is_compressed(freed_until)
+    invariant @took_turns_before(old @holds, next)
+    invariant has_moved or @holds == old @holds
+    decreases @holds.size - next
 
-    if @move_to_earliest_fit(now, job) { has_moved = true }
+    proof passed_over(self, old @holds, freed_until, next, job)
+    spec before = self
+    if @take_turn(job, edit freed_until) { has_moved = true }
+    proof one_more_turn(before, self, old @holds, job)
+    next = job + 1
   }
 
+  proof passed_over(self, old @holds, freed_until, next, @holds.size)
   has_moved
 }
 
-// Returns whether the job's reservation moved.
-fn Plan.move_to_earliest_fit(edit self, now: Int, rank: Int) -> Bool {
+// A window that was released or delayed may have left a gap for a job that had none.
+fn Plan.catch_up_with_windows(edit self) {
+  claim @stops.windows == @windows
+
+  freed_until = @stops.catch_up(@windows, @now)
+  if freed_until == @now { return }
+
+  var next = 0
+  while @not_before.first_before(no_time, next) is some(rank) {
+    invariant next >= 0 and @not_before.times.size == @holds.size
+    invariant every other, hold in @holds {
+      from = if other < next { @now } else { freed_until }
+      is_kept_out(hold, @windows, @cores, from, @not_before.times[other])
+        and @not_before.times[other] <= (old @not_before.times)[other]
+    }
+
+    decreases @holds.size - next
+
+    if @not_before.times[rank] > @now and @holds[rank] is some(hold) {
+      start = @stops.first_gap(@cores - hold.cores, hold.end - hold.start, @now, freed_until)
+      if start < min(freed_until, @not_before.times[rank]) { @not_before.set(rank, start) }
+    }
+
+    next = rank + 1
+  }
+}
+
+// Moves a job to its earliest fit, and returns whether it moved.
+fn Plan.take_turn(edit self, rank: Int, edit freed_until: Int) -> Bool {
   require 0 <= rank < @holds.size
+  proved require @now <= freed_until and @is_compressed(freed_until) and @stops.windows == @windows
+  claim freed_until >= old freed_until and @is_compressed(freed_until)
   claim @has_capacity_of(old self) and @holds.size == old @holds.size
   claim @holds == (old @holds).with_item_at(rank, @holds[rank])
-  claim is_same_or_earlier(@holds[rank], (old @holds)[rank], now)
+  claim is_same_or_earlier(@holds[rank], (old @holds)[rank], @now)
+  claim keeps_holds_after(@holds, old @holds, freed_until)
   claim every time: Int {
     if (old self).is_within_capacity(time) { @is_within_capacity(time) }
   }
 
-  claim @is_settled(now, rank)
-  claim if (old self).is_within_capacity_from(now) and (old self).is_settled(now, rank) {
+  claim @holds[rank] is none or @is_settled(@now, rank)
+  claim if result {
+    @holds[rank] is some(hold)
+      and @fits_in_new_seconds(@holds.with_item_at(rank, none), (old @holds)[rank], hold)
+  }
+
+  claim if (old self).is_within_capacity_from(@now) and (old self).is_settled(@now, rank) {
     not result
   }
 
   claim if result {
-    total_wait(@holds, now) < total_wait(old @holds, now)
+    total_wait(@holds, @now) < total_wait(old @holds, @now)
   } else {
-    identical(self, old self)
+    @holds == old @holds
   }
 
-  // The job already has its cores from its old start on, so it only needs room before that. This
-  // saves lifting a reservation that turns out not to move.
+  // A job that can't move any more drops out of the passes until it gets a new hold.
+  if @holds[rank] is none or @hold(rank).start <= @now {
+    @not_before.set(rank, no_time)
+    return false
+  }
+
   hold = @hold(rank)
-  estimate = hold.end - hold.start
-  start = @timeline.first_gap(@cores - hold.cores, estimate, now, hold.start)
+  if @earlier_fit(rank, hold, freed_until) is some(start) {
+    spec others = @holds.with_item_at(rank, none)
+    prove every time: Int {
+      held(others, time) == held(@holds, time) - hold.cores_at(time)
+    }
+
+    prove if @is_within_capacity_from(@now) {
+      @fits(others, start, start + hold.end - hold.start, hold.cores)
+    }
+
+    @move_hold(rank, start)
+    freed_until = max(freed_until, hold.end)
+    prove @holds.with_item_at(rank, none) == others
+    proof stays_settled(old self, self, freed_until)
+    return true
+  }
+
+  // A job that is reserved beyond the freed time may be one that doesn't fit between the stops.
+  if hold.start > freed_until { @update_not_before(rank) }
+  false
+}
+
+// Returns a queued job's earliest fit, if that's before both its start and `freed_until`.
+fn Plan.earlier_fit(self, rank: Int, hold: Span, freed_until: Int) -> Int? {
+  proved require 0 <= rank < @holds.size and @holds[rank] == hold
+  proved require @stops.windows == @windows and @is_settled(freed_until, rank)
   spec others = @holds.with_item_at(rank, none)
+  spec length = hold.end - hold.start
+  claim every start in @now..(result else hold.start) {
+    not @fits(others, start, start + length, hold.cores)
+  }
+
+  claim if result is some(start) {
+    @now <= start < hold.start and @fits(others, start, min(start + length, hold.start), hold.cores)
+  }
+
+  proof windows_rule_out(self, rank, hold)
   prove every time: Int {
     held(others, time) == held(@holds, time) - hold.cores_at(time)
   }
 
-  if start == hold.start { return false }
+  earliest = max(@not_before.times[rank], @now)
+  limit = min(hold.start, freed_until)
+  if earliest >= limit { return none }
 
-  prove if @is_within_capacity_from(now) { @fits(others, start, start + estimate, hold.cores) }
-  @set_hold(rank, Span { start, end: start + estimate, cores: hold.cores })
-  true
+  // The job already has its cores from its old start on, so it only needs room before that. This
+  // saves lifting a reservation that turns out not to move.
+  estimate = hold.end - hold.start
+  latest = min(hold.start, limit + estimate)
+  start = @timeline.first_gap(@cores - hold.cores, estimate, earliest, latest)
+  if start < limit { start } else { none }
+}
+
+fn Plan.update_not_before(edit self, rank: Int) {
+  hold = @hold(rank)
+  known = min(max(@not_before.times[rank], @now), hold.start)
+  start = @stops.first_gap(@cores - hold.cores, hold.end - hold.start, known, hold.start)
+  if known < start < no_time { @not_before.set(rank, start) }
+}
+
+// Unlike `set_hold`, this keeps what's known of where the job can't start.
+fn Plan.move_hold(edit self, rank: Int, start: Int) {
+  proved require @holds.get(rank) is some(some(hold)) and start <= hold.start
+
+  hold = @hold(rank)
+  end = start + hold.end - hold.start
+  @timeline.add(start, hold.start, hold.cores)
+  @timeline.add(end, hold.end, -hold.cores)
+  @holds[rank] = Span { ..hold, start, end }
 }
 
 // Whether this span fits beside all the holds.

@@ -46,16 +46,20 @@ test "a window waits for the running jobs, and overlaps anything once they've dr
 test "a pass leaves later reservations in place, so the spec's second example takes two" {
   var plan = plan_with(4, [span(15, 25, 4), span(10, 15, 2)])
   plan.add_outage(span(2, 5, 1))
-  expect plan.compress_once(2, [0, 1])
+  plan.advance_to(2)
+  var freed_until = 10
+  expect plan.compress_once(edit freed_until)
   expect plan.holds == [span(15, 25, 4), span(2, 7, 2)]
-  expect plan.compress_once(2, [0, 1])
+  expect plan.compress_once(edit freed_until)
   expect plan.holds == [span(7, 17, 4), span(2, 7, 2)]
-  expect not plan.compress_once(2, [0, 1])
+  expect not plan.compress_once(edit freed_until)
 }
 
 test "a reservation can slide into a gap that is shorter than itself" {
   var plan = plan_with(1, [span(0, 4, 1), span(5, 15, 1)])
-  expect plan.compress_once(3, [1])
+  plan.advance_to(3)
+  var freed_until = 5
+  expect plan.compress_once(edit freed_until)
   expect plan.holds == [span(0, 4, 1), span(4, 14, 1)]
 }
 

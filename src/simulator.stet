@@ -1,10 +1,11 @@
 // Replays a workload by R4 to R13 and R16 to R21, visiting only the seconds at which something
 // happens.
 import sorted { SortedMap }
+import ./agenda { Agenda, no_time }
 import ./maintenance { Calendar, WindowOutcome }
 import ./plan {
-  Plan, Reservation, Span, failed, fits_until_horizon, held, is_in_queue_order, is_part_of,
-  late_reservations_can_stay, stays_settled,
+  Plan, Reservation, Span, failed, fits_until_horizon, held, held_after_drops, is_in_queue_order,
+  is_part_of, keeps_holds_after, late_reservations_can_stay, stays_settled,
 }
 import ./workload { Job, Outage, NewEstimate, Workload }
 
@@ -97,8 +98,6 @@ fn Progress.outcome(self) -> Outcome {
 // A time and a job's rank, so that jobs with the same time come in queue order.
 type Timed = (Int, Int)
 
-fn is_sooner(a: Timed, b: Timed) -> Bool { a < b }
-
 type Simulator {
   jobs: List<Progress>,            // By rank, which is a job's place in queue order.
   ranks: List<Int>,                // In input order.
@@ -109,18 +108,17 @@ type Simulator {
   plan: Plan,
   now: Int = -1,                                // The second of the latest step.
   submitted: Int = 0,                           // The jobs below this rank have been submitted.
-  queue: SortedMap<Int, ()> = SortedMap(),      // The ranks of the queued jobs.
-  starts: Heap<Timed> = Heap(),                 // When each reservation starts.
+  starts: Agenda,                               // When each reservation starts.
   running: SortedMap<Timed, ()> = SortedMap(),  // When each running job started.
   ends: SortedMap<Timed, ()> = SortedMap(),     // When each running job will end.
   // When each running job's estimate is up. Only windows need this, so without any it stays empty,
   // or it would slow a replay by up to a fifth.
   hold_ends: SortedMap<Timed, ()> = SortedMap(),
-  has_freed_time: Bool = false,  // Whether any time was given up since the last compression.
+  freed_until: Int = -1,  // No time from here on was given up since the last compression.
   lost: Int = 0,
 }
-  claim @plan.holds.size == @jobs.size
-  claim @queue.is_valid() and @running.is_valid() and is_heap(@starts.items(), is_sooner)
+  claim @plan.holds.size == @jobs.size == @starts.times.size and @plan.now == @now
+  claim @running.is_valid()
   claim @hold_ends.is_valid() and @calendar.describes(@plan.windows, @now)
 
   // R2: the plan knows of no outage before it begins.
@@ -136,9 +134,7 @@ type Simulator {
             and @running.has((span.start, rank))
             and (@plan.windows.size == 0 or @hold_ends.has((span.end, rank)))
         } else {
-          @jobs[rank].state is :queued
-            and @queue.has(rank)
-            and @starts.items().has((span.start, rank))
+          @jobs[rank].state is :queued and @starts.times[rank] == span.start
         }
     }
   }
@@ -179,8 +175,8 @@ spec fn Simulator.knows_of_begun_outages(self) -> Bool {
   }
 }
 
-// What makes it safe to skip R10 unless time has been freed.
-spec fn Simulator.knows_of_freed_time(self) -> Bool { @has_freed_time or @plan.is_compressed(@now) }
+// What makes it safe for R10 to try only the starts before `freed_until`.
+spec fn Simulator.knows_of_freed_time(self) -> Bool { @plan.is_compressed(max(@now, @freed_until)) }
 
 // Whether this start keeps the job's promise, if it has one that no displacement has excused.
 spec fn Progress.may_start_at(self, start: Int, now: Int) -> Bool {
@@ -304,6 +300,7 @@ fn Simulator.new(input: Workload) -> Simulator {
     outages: input.outages.sorted_by(outage => -outage.time),
     calendar: Calendar(input.windows, input.releases),
     plan: Plan(input.cores, order.size, input.windows.size),
+    starts: Agenda(order.size),
   }
 }
 
@@ -316,7 +313,7 @@ fn Simulator.next_event(self) -> Int? {
     @outages.last()?.time,
     @calendar.next_announcement(),
     @jobs.get(@submitted)?.job.submit,
-    @starts.peek().map(start => start.0),
+    @starts.earliest(),
   ]
 
   // A loop, since building a list of them for each step slows a replay by up to 3%.
@@ -382,6 +379,8 @@ fn Simulator.step(edit self, now: Int) {
   }
 
   @now = now
+  @plan.advance_to(now)
+  prove @knows_of_freed_time() and @is_within_capacity()
   @shorten_jobs()
   @release_windows()
   @extend_jobs()
@@ -389,8 +388,11 @@ fn Simulator.step(edit self, now: Int) {
   outage_end = @begin_outages()
   announced = @announce_windows()
   if outage_end is not none or not announced.is_empty() { @repair(outage_end, announced) }
+  prove @is_within_capacity()
   @compress()
+  prove @is_within_capacity()
   @submit_jobs()
+  prove @is_within_capacity() and @plan.is_compressed(@now)
   @start_jobs()
 }
 
@@ -415,8 +417,9 @@ fn Simulator.shorten(edit self, rank: Int, estimate: Int) {
   claim if (old self).knows_of_freed_time() { @knows_of_freed_time() }
 
   if estimate >= @jobs[rank].estimate { return }
+  if @plan.holds[rank] is some(hold) { @freed_until = max(@freed_until, hold.end) }
   @set_estimate(rank, estimate)
-  if @plan.holds[rank] is not none { @has_freed_time = true }
+  proof stays_settled(old @plan, @plan, max(@now, @freed_until))
 }
 
 // Resizes the job's hold too, whether or not it then fits.
@@ -439,7 +442,9 @@ fn Simulator.release_windows(edit self) {
   claim if (old self).is_within_capacity() { @is_within_capacity() }
   claim if (old self).knows_of_freed_time() { @knows_of_freed_time() }
 
-  if @calendar.release(edit @plan, @now) { @has_freed_time = true }
+  released_until = @calendar.release(edit @plan, @now)
+  @freed_until = max(@freed_until, released_until)
+  proof stays_settled(old @plan, @plan, max(@now, @freed_until))
 }
 
 // R20.
@@ -484,7 +489,7 @@ fn Simulator.extend(edit self, rank: Int, estimate: Int) {
 
   added = @added_time(rank, estimate) else return
   @set_estimate(rank, @plan.room_until(added) - @plan.hold(rank).start)
-  proof stays_settled(old @plan, @plan, @now)
+  proof stays_settled(old @plan, @plan, max(@now, @freed_until))
 }
 
 // What this estimate would add to a running job's hold, from now on.
@@ -557,7 +562,7 @@ fn Simulator.begin_outages(edit self) -> Int? {
     if not @plan.has_room_for(span) { horizon = max(horizon else @now, span.end) }
     spec before = @plan
     @plan.add_outage(span)
-    proof stays_settled(before, @plan, @now)
+    proof stays_settled(before, @plan, max(@now, @freed_until))
     @outages.pop()
   }
 
@@ -574,7 +579,7 @@ fn Simulator.announce_windows(edit self) -> List<Int> {
   claim if (old self).knows_of_freed_time() { @knows_of_freed_time() }
 
   unbooked = @calendar.announce(edit @plan, @now)
-  proof stays_settled(old @plan, @plan, @now)
+  proof stays_settled(old @plan, @plan, max(@now, @freed_until))
   unbooked
 }
 
@@ -605,7 +610,6 @@ fn Simulator.repair(edit self, outage_end: Int?, announced: [Int]) {
   for rank in displaced.sorted() {
     @jobs[rank].displaced += 1
     _ = @reserve(rank)
-    @has_freed_time = true
   }
 }
 
@@ -614,7 +618,8 @@ fn Simulator.lift_windows(edit self, drained: Int) -> List<Int> {
   claim if (old self).knows_of_freed_time() { @knows_of_freed_time() }
 
   lifted = @calendar.lift(edit @plan, @now, drained)
-  if not lifted.is_empty() { @has_freed_time = true }
+  @freed_until = @calendar.latest_end(lifted, @now, @freed_until)
+  proof stays_settled(old @plan, @plan, max(@now, @freed_until))
   lifted
 }
 
@@ -656,7 +661,7 @@ fn Simulator.keep_what_fits(
   claim @calendar.follows(old @calendar) and is_part_of(old @plan.windows, @plan.windows)
   claim every index in windows { @plan.windows.get(index) is some(some(_)) }
   claim @is_within_capacity()
-  claim if result.is_empty() and (old self).knows_of_freed_time() { @knows_of_freed_time() }
+  claim if (old self).knows_of_freed_time() { @knows_of_freed_time() }
 
   // R9, as if every reservation had been lifted.
   claim every rank, hold in old @plan.holds {
@@ -674,13 +679,8 @@ fn Simulator.keep_what_fits(
   @book_windows(windows, drained, horizon)
   spec left = @plan.holds
   dropped = @put_back(lifted)
-  prove if killed.is_empty() and dropped.is_empty() { @plan.holds == old @plan.holds }
-  prove if killed.is_empty() and dropped.is_empty() and (old @plan).is_compressed(@now) {
-    @plan.is_compressed(@now)
-  } by {
-    stays_settled(old @plan, @plan, @now)
-  }
-
+  proof held_after_drops(@plan.holds, old @plan.holds, @freed_until)
+  proof stays_settled(old @plan, @plan, max(@now, @freed_until))
   prove every rank, hold in old @plan.holds {
     if hold is some(span) and @jobs[rank].state is :queued {
       @plan.was_put_back_if_it_fit(@running_holds(), rank, span)
@@ -734,8 +734,10 @@ fn Simulator.put_back(edit self, lifted: [Reservation]) -> List<Int> {
     any reservation in lifted { reservation.rank == rank }
   }
 
-  claim if result.is_empty() {
-    every reservation in lifted { @plan.holds[reservation.rank] == reservation.hold }
+  claim @freed_until >= old @freed_until
+  claim every reservation in lifted {
+    @plan.holds[reservation.rank] == reservation.hold
+      or (result.has(reservation.rank) and reservation.hold.end <= @freed_until)
   }
 
   claim every rank, hold in @plan.holds {
@@ -745,16 +747,24 @@ fn Simulator.put_back(edit self, lifted: [Reservation]) -> List<Int> {
   var dropped = List<Int>()
   kept = @plan.put_back(lifted)
   for at, reservation in lifted {
-    invariant is_heap(@starts.items(), is_sooner)
-    invariant every start in (old @starts).items() { @starts.items().has(start) }
+    invariant @starts.times.size == @jobs.size
+    invariant every rank, hold in old @plan.holds {
+      hold is none or @starts.times[rank] == (old @starts.times)[rank]
+    }
+
     invariant every done in 0..at {
-      if kept[done] is some(hold) { @starts.items().has((hold.start, lifted[done].rank)) }
+      if kept[done] is some(hold) {
+        @starts.times[lifted[done].rank] == hold.start
+      } else {
+        dropped.has(lifted[done].rank) and lifted[done].hold.end <= @freed_until
+      }
     }
 
     if kept[at] is some(hold) {
-      @starts.push((hold.start, reservation.rank), is_sooner)
+      @starts.set(reservation.rank, hold.start)
     } else {
       dropped.push(reservation.rank)
+      @freed_until = max(@freed_until, reservation.hold.end)
     }
   }
 
@@ -769,7 +779,6 @@ spec fn Simulator.is_lifted(self, reservation: Reservation) -> Bool {
     and @jobs[rank].state is :queued
     and @jobs[rank].is_size_of(reservation.hold)
     and @jobs[rank].may_start_at(reservation.hold.start, @now)
-    and @queue.has(rank)
 }
 
 // Returns them in queue order.
@@ -790,13 +799,11 @@ fn Simulator.lift_reservations_before(edit self, horizon: Int) -> List<Reservati
     hold == (old @plan.holds)[rank] or any reservation in result { reservation.rank == rank }
   }
 
-  var lifted = List<Reservation>()
-  while @next_reservation() is some(next) and next.hold.start < horizon {
-    invariant every reservation in lifted { @is_lifted(reservation) }
-    invariant every late in 0..lifted.size {
-      every early in 0..late { lifted[early].rank != lifted[late].rank }
-    }
-
+  var lifted = List<Reservation>(), from = 0
+  while @reservation_before(horizon, from) is some(next) {
+    invariant every reservation in lifted { @is_lifted(reservation) and reservation.rank < from }
+    invariant is_in_queue_order(lifted.map(reservation => reservation.rank))
+    invariant every rank, start in @starts.times { rank >= from or start >= horizon }
     invariant every reservation in lifted {
       (old @plan.holds)[reservation.rank] == reservation.hold
     }
@@ -806,18 +813,21 @@ fn Simulator.lift_reservations_before(edit self, horizon: Int) -> List<Reservati
         or (hold is none and any reservation in lifted { reservation.rank == rank })
     }
 
-    @starts.pop(is_sooner)
+    @starts.set(next.rank, no_time)
     @plan.set_hold(next.rank, none)
     lifted.push(next)
+    from = next.rank + 1
   }
 
-  lifted.sorted_by(reservation => reservation.rank)
+  lifted
 }
 
 // Returns the ranks of the jobs that it killed. The reservations and booked windows for this second
 // have to be lifted first, so that only running jobs, outages and open windows count.
 fn Simulator.kill_excess(edit self) -> List<Int> {
   claim if result.is_empty() { identical(self, old self) }
+  claim @freed_until >= old @freed_until
+    and keeps_holds_after(@plan.holds, old @plan.holds, @freed_until)
   claim every rank, hold in @plan.holds {
     hold == (old @plan.holds)[rank] or @jobs[rank].state is :running
   }
@@ -844,16 +854,32 @@ fn Simulator.kill_excess(edit self) -> List<Int> {
 // time can give it an earlier one.
 fn Simulator.compress(edit self) {
   proved require @knows_of_freed_time()
+  claim @plan.has_capacity_of(old @plan)
   claim @has_runs_of(old self)
   claim if (old self).is_within_capacity() { @is_within_capacity() }
   claim @plan.is_compressed(@now)
 
-  if not @has_freed_time { return }
+  if @freed_until <= @now { return }
 
-  queue = @queue.keys()
-  @plan.compress(@now, queue)
-  @starts = Heap.of(queue.map(rank => (@plan.hold(rank).start, rank)), is_sooner)
-  @has_freed_time = false
+  @plan.compress(edit @freed_until)
+
+  // Each job that moved was reserved before what `freed_until` has grown to.
+  var next = 0
+  while @starts.first_before(@freed_until, next) is some(rank) {
+    invariant next >= 0 and @starts.times.size == @jobs.size
+    invariant every other, start in @starts.times {
+      if other < next and (old @starts.times)[other] < @freed_until {
+        @plan.holds[other]?.start == start
+      } else {
+        start == (old @starts.times)[other]
+      }
+    }
+
+    @starts.set(rank, @plan.hold(rank).start)
+    next = rank + 1
+  }
+
+  @freed_until = @now
 }
 
 // R11.
@@ -883,36 +909,54 @@ fn Simulator.submit_jobs(edit self) {
 
 // R12.
 fn Simulator.start_jobs(edit self) {
+  claim identical(@plan, old @plan)
   claim @has_runs_of(old self)
   claim @has_promises_of(old self) and @has_displacements_of(old self)
 
-  while @next_reservation() is some(next) and next.hold.start == @now {
-    rank = next.rank
-    @starts.pop(is_sooner)
-    _ = @queue.remove(rank)
-    @jobs[rank].state = :running
-    _ = @running.put((@now, rank), ())
-    if not @plan.windows.is_empty() { _ = @hold_ends.put((next.hold.end, rank), ()) }
-    _ = @ends.put((@end_time(rank), rank), ())
+  while @reservation_before(@now + 1) is some(next) {
+    if next.hold.start != @now { panic("each reservation's start has a step") }
+    @start(next.rank, next.hold)
   }
 }
 
-// Queues a job that has no hold at its earliest fit, and returns that start.
+// The job either has this hold as its reservation, or has none.
+fn Simulator.start(edit self, rank: Int, hold: Span) {
+  proved require 0 <= rank < @jobs.size and (@plan.holds[rank] else hold) == hold
+  proved require hold.start == @now and @jobs[rank].is_size_of(hold)
+  proved require @jobs[rank].may_start_at(@now, @now)
+
+  if @plan.holds[rank] is none { @plan.set_hold(rank, hold) } else { @starts.set(rank, no_time) }
+  @jobs[rank].state = :running
+  _ = @running.put((@now, rank), ())
+  if not @plan.windows.is_empty() { _ = @hold_ends.put((hold.end, rank), ()) }
+  _ = @ends.put((@end_time(rank), rank), ())
+}
+
+// Gives a job that has no hold its earliest fit, and returns that start.
 fn Simulator.reserve(edit self, rank: Int) -> Int {
   require 0 <= rank < @plan.holds.size, @plan.holds[rank] is none
   require @jobs[rank].state is not :ended(_)
   proved require @jobs[rank].promised is none or @jobs[rank].displaced > 0
   claim if (old self).is_within_capacity() { @is_within_capacity() }
   claim if (old self).plan.is_compressed(@now) { @plan.is_compressed(@now) }
+  claim if (old self).knows_of_freed_time() { @knows_of_freed_time() }
 
   cores = @jobs[rank].job.cores
   estimate = @jobs[rank].estimate
   start = @plan.earliest_fit(@now, cores, estimate)
-  @plan.set_hold(rank, Span { start, end: start + estimate, cores })
+  hold = Span { start, end: start + estimate, cores }
+
+  // A job that's reserved for this second can't move up, so it needn't queue until R12.
+  if start == @now {
+    @start(rank, hold)
+  } else {
+    @plan.set_hold(rank, hold)
+    @starts.set(rank, start)
+    @jobs[rank].state = :queued
+  }
+
   proof stays_settled(old @plan, @plan, @now)
-  @starts.push((start, rank), is_sooner)
-  _ = @queue.put(rank, ())
-  @jobs[rank].state = :queued
+  proof stays_settled(old @plan, @plan, max(@now, @freed_until))
   start
 }
 
@@ -926,12 +970,8 @@ fn Simulator.stop(edit self, rank: Int) -> Int {
   _ = @running.remove((hold.start, rank))
   _ = @hold_ends.remove((hold.end, rank))
   @plan.set_hold(rank, none)
-  if @now < hold.end {
-    @has_freed_time = true
-  } else {
-    proof stays_settled(old @plan, @plan, @now)
-  }
-
+  @freed_until = max(@freed_until, hold.end)
+  proof stays_settled(old @plan, @plan, max(@now, @freed_until))
   hold.start
 }
 
@@ -941,11 +981,10 @@ fn Simulator.end_time(self, rank: Int) -> Int {
   min(hold.start + @jobs[rank].job.runtime, hold.end)
 }
 
-// The reservation that starts first.
-fn Simulator.next_reservation(self) -> Reservation? {
-  claim every start in @starts.items() { result is some(next) and next.hold.start <= start.0 }
-
-  (start, rank) = try @starts.peek()
+// The first reservation in queue order, from the rank `from` on, that starts before `time`.
+fn Simulator.reservation_before(self, time: Int, from: Int = 0) -> Reservation? {
+  rank = try @starts.first_before(time, from)
+  start = @starts.times[rank]
   hold = @plan.hold(rank)
   if @jobs[rank].state is not :queued or hold.start != start { panic("`starts` is up to date") }
   Reservation { rank, hold }

@@ -493,7 +493,7 @@ fn compare_with_model(sample: Sample) -> Int {
     expected.step()
     simulator.run_through(expected.now)
     expect report.plan_text(simulator.placements(expected.now)) == expected.plan()
-    longest_queue = max(longest_queue, simulator.queue.size)
+    longest_queue = max(longest_queue, simulator.jobs.count(job => job.state is :queued))
   }
 
   expect report.replay_text(replay(input), input.cores) == expected.report()

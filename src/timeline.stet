@@ -48,8 +48,7 @@ pub fn Timeline.add(edit self, start: Int, end: Int, cores: Int) {
     @load(time) == (old self).load(time) + (if start <= time < end { cores } else { 0 })
   }
 
-  @steps.add(start, cores)
-  @steps.add(end, -cores)
+  @steps.add_between(start, end, cores)
 }
 
 // Returns the first start, from `earliest` on, after which the load stays within `room` for
@@ -126,20 +125,55 @@ fn Steps.add(edit self, at: Int, change: Int) {
     early = replace(edit self, Steps.flat())
     self = Steps.joined(Box.of(Halves { early, late: Steps.single(at, change) }))
   } else if is_leaf {
-    self = Steps.single(at, @total + change)
+    @total += change
+    @low = @total
+    @high = @total
   } else {
     var halves = @halves.take() else panic("a node that isn't a leaf has halves")
     if halves.is_early(at) { halves.early.add(at, change) } else { halves.late.add(at, change) }
-
-    // A step that cancels out is dropped, or the tree would grow with every move of a reservation.
-    self = if halves.early.is_flat() {
-      take halves.late
-    } else if halves.late.is_flat() {
-      take halves.early
-    } else {
-      Steps.joined(halves)
-    }
+    self = Steps.rejoined(halves)
   }
+}
+
+// Adds two opposite steps. They share one way down the tree until they part, which is most of it if
+// they're close.
+fn Steps.add_between(edit self, start: Int, end: Int, change: Int) {
+  proved require start <= end
+  claim @first >= min(old @first, start) and @last <= max(old @last, end)
+  claim @total == old @total
+  claim every time: Int {
+    @sum_to(time) == (old self).sum_to(time) + (if start <= time < end { change } else { 0 })
+  }
+
+  if not @has_half_for(start, end) {
+    @add(start, change)
+    @add(end, -change)
+    return
+  }
+
+  var halves = @halves.take() else panic("a node that isn't a leaf has halves")
+  if halves.is_early(end) {
+    halves.early.add_between(start, end, change)
+  } else {
+    halves.late.add_between(start, end, change)
+  }
+
+  self = Steps.rejoined(halves)
+}
+
+// Whether steps at both times belong in the same half.
+fn Steps.has_half_for(self, start: Int, end: Int) -> Bool {
+  halves = @halves else return false
+  @first <= start and end <= @last and (halves.is_early(end) or not halves.is_early(start))
+}
+
+// A step that cancels out is dropped, or the tree would grow with every move of a reservation.
+inline fn Steps.rejoined(take halves: Box<Halves>) -> Steps {
+  proved require halves.early.last < halves.late.first
+
+  if halves.early.is_flat() { return take halves.late }
+  if halves.late.is_flat() { return take halves.early }
+  Steps.joined(halves)
 }
 
 // Whether a step at this time belongs in the early half.
@@ -149,20 +183,53 @@ fn Halves.is_early(self, at: Int) -> Bool {
 
 // Moves `start` past each start that is ruled out by a second of @first..until, where `until` is
 // the time of the next step after these. The steps before these have been subtracted from `room`.
-fn Steps.skip_full(self, until: Int, room: Int, length: Int, start: Int, latest: Int) -> Int {
+// It's inline since many of its calls end at the first two tests.
+inline fn Steps.skip_full(
+  self,
+  until: Int,
+  room: Int,
+  length: Int,
+  start: Int,
+  latest: Int,
+) -> Int {
   proved require @last < until and length > 0
-  claim result == start or max(start, @first) < result <= until
-  claim not @exceeds(room, max(result, @first), min(until, min(result + length, latest)))
-  claim every skipped in start..min(result, latest) {
-    @exceeds(room, max(skipped, @first), min(until, min(skipped + length, latest)))
-  }
+  claim @skips_to(result, until, room, length, start, latest)
 
-  if until <= start or @first >= min(start + length, latest) or @high <= room { return start }
+  if until <= start or @high <= room or @first >= min(start + length, latest) { return start }
   if @low > room { return until }
+  @skip_full_halves(until, room, length, start, latest)
+}
+
+fn Steps.skip_full_halves(
+  self,
+  until: Int,
+  room: Int,
+  length: Int,
+  start: Int,
+  latest: Int,
+) -> Int {
+  proved require @last < until and length > 0
+  claim @skips_to(result, until, room, length, start, latest)
 
   halves = @halves else panic("a single step is either free or full")
   next = halves.early.skip_full(halves.late.first, room, length, start, latest)
   halves.late.skip_full(until, room - halves.early.total, length, next, latest)
+}
+
+spec fn Steps.skips_to(
+  self,
+  next: Int,
+  until: Int,
+  room: Int,
+  length: Int,
+  start: Int,
+  latest: Int,
+) -> Bool {
+  (next == start or max(start, @first) < next <= until)
+    and not @exceeds(room, max(next, @first), min(until, min(next + length, latest)))
+    and every skipped in start..min(next, latest) {
+      @exceeds(room, max(skipped, @first), min(until, min(skipped + length, latest)))
+    }
 }
 
 // The first second of @first..until, from `start` on, that is over `room`. `until` and `room` are

@@ -27,6 +27,11 @@ pub proof fn held_at_most(a: [Span?], a_time: Int, b: [Span?], b_time: Int) {
   }
 }
 
+pub proof fn held_after_drops(after: [Span?], before: [Span?], from: Int) {
+  require keeps_holds_after(after, before, from)
+  claim every time: Int { time < from or held(before, time) <= held(after, time) }
+}
+
 // If all is within capacity now and from `horizon` on, and nothing starts in between, then all is
 // within capacity in between. A window may start in between once the running jobs have `drained`.
 pub proof fn fits_until_horizon(plan: Plan, now: Int, drained: Int, horizon: Int) {
@@ -103,4 +108,62 @@ pub proof fn late_reservations_can_stay(
       held_at_most(fewer, time, more, time)
     }
   }
+}
+
+// Whether a pass from the holds `before` has dealt with just the jobs below the rank `next`.
+spec fn Plan.took_turns_before(self, before: [Span?], next: Int) -> Bool {
+  @holds.size == before.size and every rank, hold in @holds {
+    if rank < next { hold is none or @took_turn(before, @now, rank) } else { hold == before[rank] }
+  }
+}
+
+// A job doesn't fit where the windows alone leave it no room.
+proof fn windows_rule_out(plan: Plan, rank: Int, hold: Span) {
+  require 0 <= rank < plan.holds.size, plan.holds[rank] == hold, plan.stops.windows == plan.windows
+  claim every start in plan.now..min(plan.not_before.times[rank], hold.start) {
+    not plan.fits(
+      plan.holds.with_item_at(rank, none),
+      start,
+      start + hold.end - hold.start,
+      hold.cores,
+    )
+  }
+
+  prove every time: Int { failed(plan.outages, time) >= 0 }
+}
+
+// The jobs that the windows keep out of the freed time would stay where they are in their turns.
+proof fn passed_over(plan: Plan, before: [Span?], freed_until: Int, from: Int, until: Int) {
+  require 0 <= from <= until <= plan.holds.size, plan.took_turns_before(before, from)
+  require plan.stops.windows == plan.windows, plan.is_compressed(freed_until)
+  require every rank in from..until { plan.not_before.times[rank] >= freed_until }
+  claim plan.took_turns_before(before, until)
+
+  prove every rank in from..until {
+    plan.holds[rank] is none or plan.took_turn(before, plan.now, rank)
+  } by {
+    prove plan.holds[..rank] + before[rank..] == plan.holds
+    if plan.holds[rank] is some(hold) {
+      windows_rule_out(plan, rank, hold)
+      prove plan.is_settled(freed_until, rank)
+      prove plan.is_settled(plan.now, rank)
+    }
+  }
+}
+
+proof fn one_more_turn(plan: Plan, after: Plan, before: [Span?], rank: Int) {
+  require 0 <= rank < plan.holds.size == after.holds.size, plan.took_turns_before(before, rank)
+  require after.has_capacity_of(plan), after.now == plan.now
+  require after.holds == plan.holds.with_item_at(rank, after.holds[rank])
+  require if after.holds[rank] is some(hold) {
+    after.is_settled(after.now, rank)
+      and (plan.holds[rank] == hold
+        or after.fits_in_new_seconds(after.holds.with_item_at(rank, none), plan.holds[rank], hold))
+  }
+
+  claim after.took_turns_before(before, rank + 1)
+
+  prove (after.holds[..rank] + before[rank..]).with_item_at(rank, none)
+    == after.holds.with_item_at(rank, none)
+  prove every done in 0..rank { after.holds[..done] == plan.holds[..done] }
 }
