@@ -289,6 +289,12 @@ pub fn Plan.compress_once(edit self, edit freed_until: Int) -> Bool {
     invariant freed_until >= old freed_until and @is_compressed(freed_until)
     invariant @took_turns_before(old @holds, next)
     invariant has_moved or @holds == old @holds
+
+    // Until the first move, every job is as settled as it was at the start.
+    invariant if (old self).is_within_capacity_from(@now) and (old self).is_compressed(@now) {
+      not has_moved and @is_within_capacity_from(@now) and @is_compressed(@now)
+    }
+
     decreases @holds.size - next
 
     proof passed_over(self, old @holds, freed_until, next, job)
@@ -311,7 +317,6 @@ fn Plan.catch_up_with_windows(edit self) {
 
   var next = 0
   while @not_before.first_before(no_time, next) is some(rank) {
-    invariant next >= 0 and @not_before.times.size == @holds.size
     invariant every other, hold in @holds {
       from = if other < next { @now } else { freed_until }
       is_kept_out(hold, @windows, @cores, from, @not_before.times[other])
@@ -366,18 +371,8 @@ fn Plan.take_turn(edit self, rank: Int, edit freed_until: Int) -> Bool {
 
   hold = @hold(rank)
   if @earlier_fit(rank, hold, freed_until) is some(start) {
-    spec others = @holds.with_item_at(rank, none)
-    prove every time: Int {
-      held(others, time) == held(@holds, time) - hold.cores_at(time)
-    }
-
-    prove if @is_within_capacity_from(@now) {
-      @fits(others, start, start + hold.end - hold.start, hold.cores)
-    }
-
     @move_hold(rank, start)
     freed_until = max(freed_until, hold.end)
-    prove @holds.with_item_at(rank, none) == others
     proof stays_settled(old self, self, freed_until)
     return true
   }

@@ -380,7 +380,6 @@ fn Simulator.step(edit self, now: Int) {
 
   @now = now
   @plan.advance_to(now)
-  prove @knows_of_freed_time() and @is_within_capacity()
   @shorten_jobs()
   @release_windows()
   @extend_jobs()
@@ -388,11 +387,8 @@ fn Simulator.step(edit self, now: Int) {
   outage_end = @begin_outages()
   announced = @announce_windows()
   if outage_end is not none or not announced.is_empty() { @repair(outage_end, announced) }
-  prove @is_within_capacity()
   @compress()
-  prove @is_within_capacity()
   @submit_jobs()
-  prove @is_within_capacity() and @plan.is_compressed(@now)
   @start_jobs()
 }
 
@@ -522,8 +518,6 @@ fn Simulator.end_done_jobs(edit self) {
 
   ending = @ends.iter().less_than((@now + 1, 0)).map((end, _) => end.1)
   for rank in ending {
-    invariant @only_extends(old self) and @has_runs_of(old self)
-
     if @is_done(rank) { @end(rank) }
   }
 }
@@ -802,11 +796,7 @@ fn Simulator.lift_reservations_before(edit self, horizon: Int) -> List<Reservati
   var lifted = List<Reservation>(), from = 0
   while @reservation_before(horizon, from) is some(next) {
     invariant every reservation in lifted { @is_lifted(reservation) and reservation.rank < from }
-    invariant is_in_queue_order(lifted.map(reservation => reservation.rank))
     invariant every rank, start in @starts.times { rank >= from or start >= horizon }
-    invariant every reservation in lifted {
-      (old @plan.holds)[reservation.rank] == reservation.hold
-    }
 
     invariant every rank, hold in @plan.holds {
       hold == (old @plan.holds)[rank]

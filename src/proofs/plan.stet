@@ -142,12 +142,7 @@ proof fn passed_over(plan: Plan, before: [Span?], freed_until: Int, from: Int, u
   prove every rank in from..until {
     plan.holds[rank] is none or plan.took_turn(before, plan.now, rank)
   } by {
-    prove plan.holds[..rank] + before[rank..] == plan.holds
-    if plan.holds[rank] is some(hold) {
-      windows_rule_out(plan, rank, hold)
-      prove plan.is_settled(freed_until, rank)
-      prove plan.is_settled(plan.now, rank)
-    }
+    if plan.holds[rank] is some(hold) { windows_rule_out(plan, rank, hold) }
   }
 }
 
