@@ -1,7 +1,7 @@
 # Notes
 
 ## Open questions about the spec
-None.
+- Does "a window a week should not make a long replay much slower" cover thousands of jobs of *different* sizes that fit between no two stops, when the stops are announced one by one? Each announcement displaces some, and R10 then really moves the rest, many times over, so it takes over a minute (README.md, Speed). It's taken to be one of the long queues that have no time limit.
 
 ## Rules that must always hold
 1. My job is promised the earliest start at which it fits (P1).

@@ -52,7 +52,9 @@ speeds up searching it (src/timeline.stet) is proved never to be out of date.
   no earlier such start.
 - **P2, `compress_once`:** a pass only moves queued jobs, only earlier and never into the past, and
   puts no second over capacity. In queue order, each job gets the earliest fit that it has in its
-  turn. The pass reports a move exactly when it made one.
+  turn, and that includes the jobs that the pass doesn't look at. The pass reports a move exactly
+  when it made one. It has to be told where the freed time ends, and the simulator is proved to tell
+  it a time that is late enough.
 - **R10, `compress`:** the passes come to an end, and then no queued job has an earlier fit.
 - **P3, `put_back`:** a reservation is kept, unchanged, exactly when it fits beside the plan's holds
   and those kept before it.
@@ -112,8 +114,9 @@ The program panics, and prints no report, if one of these is broken.
 
 - Arguments and indexes are in range, and no arithmetic overflows.
 - Each step is for a later second than the one before.
-- Only a job that has no hold and hasn't ended reserves, and only a running job is stopped. The
-  reservation that's next to start is a current one, and so is the running hold that's last to end.
+- Only a job that has no hold and hasn't ended reserves, and only a running job is stopped. A
+  reservation that's started or lifted is a current one, and so is the running hold that's last to
+  end. No reservation's start goes by without a step.
 - A window is never booked while it has a booking, or after a release.
 - When the events run out, every job has ended, and every window was booked or has had a release.
 
@@ -127,7 +130,9 @@ The program panics, and prints no report, if one of these is broken.
     windows and their releases, and on ones in which 7 windows compete for the same spare cores
   - event by event, on random workloads of up to 25 jobs, with outages, shortenings, windows and
     releases, whose times, cores and lengths go up to the spec's limits
-  - event by event, on three such workloads of 300 jobs and no windows, with at least 200 queued at
+  - event by event, on random workloads of up to 69 jobs and 12 regular stops, which some jobs just
+    fit between and some don't
+  - event by event, on three large workloads of 300 jobs and no windows, with at least 200 queued at
     once, and three of 150 jobs and 40 windows, with at least 100
   - with up to 12 extensions added to each kind of workload but those last six, mostly in seconds
     when something else happens too
@@ -137,7 +142,10 @@ The program panics, and prints no report, if one of these is broken.
   gained nothing, without later extensions, and without the outages and windows that aren't known
   yet.
 - **Inputs of 100,000 records.** test/largest.sh checks every line of output for ten of them. They
-  are regular enough to work out by formula, so no irregular queue of over 300 jobs is compared.
+  are regular enough to work out by formula, so no irregular queue of over 300 jobs is compared with
+  the rules.
+- **The speed with weekly stops.** test/weekly.sh limits the time for six inputs of 90,000 jobs, and
+  compares their output with that of a build whose passes looked at every queued job.
 - **Reading the input.** Random workloads are written in random layouts, and have to read back the
   same. Errors and the command line are tested by examples. test/run.sh tries the built program on
   input that can't be read, output that can't be written and control characters in a file's name.
@@ -145,8 +153,9 @@ The program panics, and prints no report, if one of these is broken.
 ## Speed
 
 The time can grow with the square of the queue's length, or faster. Whenever a job ends early, is
-shortened or is displaced, each pass of R10 searches for an earlier fit for every queued job. In a
-mixed queue, few of those searches find one.
+shortened or is displaced, each pass of R10 searches for an earlier fit for every queued job, except
+those that the windows alone keep out of the freed time. In a mixed queue, few of those searches
+find one.
 
 | Workload | Time |
 |-|-|
@@ -176,6 +185,18 @@ that displaces a job sets off R10 as an outage does.
 | 99,000 equal jobs queued at once, and a stop each week, all announced at 0 | 0.1 s | 0.1 s |
 | The same, each announced a week ahead | 0.1 s | 1.1 s |
 | The same, each announced a year ahead | 0.1 s | 3.2 s |
+
+A job that fits between no two stops stays queued until after the last, and costs almost nothing
+while it waits there. But those jobs make a long queue of their own, which is as slow as any other
+when it moves. That happens as it runs, and whenever a newly announced stop displaces its front.
+
+| 90,000 jobs over five years of weekly stops, and one in twenty asks for a week or more | Time |
+|-|-|
+| The long jobs are all alike, and the stops are announced at 0 | 0.2 s |
+| The same, each announced a year ahead | 0.4 s |
+| The same, each announced a week ahead | 0.6 s |
+| The long jobs have random lengths, and the stops are announced at 0 | 8 s |
+| They have random sizes too, and each stop is announced a year ahead | over 80 s |
 
 An outage that takes more than the spare cores rebooks every window that starts before the running
 jobs have drained. So 5,000 such outages and 5,000 windows, all during one job, take 6 s, and that
