@@ -40,6 +40,7 @@ test "arguments are checked before the input" with scenarios {
     "--plan 4000000001",
     "--plan 99999999999999999999",
     "--plan 1 --plan 1",
+    "--plan 1 --plan 2",
     "w.txt w.txt",
     "- -",
     "absent.txt --plan",
@@ -76,6 +77,7 @@ test "the whole input is checked, even for a plan" with scenarios {
     ("cores 4\njob a 0 5 10 10\n", "line 2: range"),
     ("cores 4\njob a -1 2 10 10\n", "line 2: syntax"),
     ("cores 4\njob a 0 1 1 1\njob a 9 1 1 1\n", "line 3: duplicate"),
+    ("cores 2\n# two lines skipped\n\nwindow a 50 60 1 5\njob a 70 1 5 5\n", "line 5: duplicate"),
     ("cores 4\njob m 0 1 5 5\nwindow m 10 9 4 5\n", "line 3: range"),
     ("cores 4\nwindow m 0 9 4 5\njob a 0 1 5 5\nrelease 2 a\n", "line 4: unknown-window"),
     ("cores 4\nwindow m 0 9 4 5\nextend 10 m 8\n", "line 3: unknown-job"),
@@ -510,6 +512,90 @@ test "example: a job that fits between no windows moves up after a shortening or
     n window status=cancelled
     o window start=30 end=32 late=0 status=done
     total jobs=4 makespan=34 mean_wait=12.75 utilization=12.50 lost=0
+    """
+
+  expect run("", input) == success(output)
+}
+
+test "example: extensions that compete for a spare core get it in input order" with scenarios {
+  input = """
+    cores 3
+    job a 0 1 5 12
+    job b 0 1 5 12
+    window m 1 8 2 2
+    extend 3 b 20
+    extend 3 a 20
+    """
+
+  output = """
+    a promised=0 start=0 end=8 wait=0 displaced=0 status=timeout
+    b promised=0 start=0 end=12 wait=0 displaced=0 status=done
+    m window start=8 end=10 late=0 status=done
+    total jobs=2 makespan=12 mean_wait=0.00 utilization=55.56 lost=0
+    """
+
+  expect run("", input) == success(output)
+}
+
+test "example: a window stops an extension, even if an outage delays it in that second"
+    with scenarios {
+  input =
+    "cores 4\njob a 0 2 10 15\njob b 0 1 30 30\nwindow m 1 10 3 5\nfail 6 1 20\nextend 6 a 20\n"
+  output = """
+    a promised=0 start=0 end=10 wait=0 displaced=0 status=timeout
+    b promised=0 start=0 end=30 wait=0 displaced=0 status=done
+    m window start=26 end=31 late=16 status=done
+    total jobs=2 makespan=30 mean_wait=0.00 utilization=41.67 lost=0
+    """
+
+  expect run("", input) == success(output)
+}
+
+test "example: a job moves up into the time that a delayed window leaves" with scenarios {
+  input = """
+    cores 4
+    job a 0 2 30 30
+    window m 0 8 2 2
+    window n 0 16 2 2
+    job b 1 1 9 9
+    fail 4 1 10
+    """
+
+  output = """
+    a running 0 30
+    b running 4 13
+    m booked 14 16
+    n booked 16 18
+    """
+
+  expect run("--plan 4", input) == success(output)
+}
+
+test "example: no kill is undone, even if the job can start again at once" with scenarios {
+  input = "cores 4\njob a 0 3 9 9\njob b 1 1 9 9\nfail 3 2 2\n"
+  output = """
+    a promised=0 start=5 end=14 wait=5 displaced=1 status=done
+    b promised=1 start=3 end=12 wait=2 displaced=1 status=done
+    total jobs=2 makespan=14 mean_wait=3.50 utilization=64.29 lost=11
+    """
+
+  expect run("", input) == success(output)
+}
+
+test "example: a file with CRLFs, comments, padding and IDs that differ only in case"
+    with scenarios {
+  input = "# night shift\r\n\tcores  002 \r\n\r\n"
+    + "job a 2 2 10 10 # trimmed\r\njob A 2 1 3 3\r\nshorten 0 a 4"
+
+  expect run("w.txt --plan 02", input) == success("a running 2 6\nA queued 6 9")
+}
+
+test "example: windows overlap on a machine with no jobs, and one is released" with scenarios {
+  input = "cores 2\nwindow m 1 3 2 5\nwindow n 1 3 2 5\nrelease 4 n\n"
+  output = """
+    m window start=3 end=8 late=0 status=done
+    n window start=3 end=4 late=0 status=released
+    total jobs=0 makespan=0 mean_wait=0.00 utilization=0.00 lost=0
     """
 
   expect run("", input) == success(output)
