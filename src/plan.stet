@@ -3,7 +3,7 @@
 part proofs/plan
 
 import ./agenda { Agenda, no_time }
-import ./stops { Stops, rules_out }
+import ./window_load { WindowLoad, rules_out }
 import ./timeline { Timeline }
 
 // Some cores for the seconds start..end: a job's hold, an outage or a window.
@@ -19,9 +19,9 @@ pub type Plan {
   pub readonly holds: List<Span?>,    // By rank, for each job that is running or reserved.
   pub readonly now: Int = -1,         // R10 moves no job to a start before this.
   timeline: Timeline,
-  stops: Stops,
+  window_load: WindowLoad,
   // For each hold, a time before which the windows alone leave it no start. R10 passes over a job
-  // until time is freed beyond that, so those that don't fit between the stops cost it nothing.
+  // until time is freed beyond that, so those that don't fit between the windows cost it nothing.
   not_before: Agenda,
 }
   // The timeline is only an index of the outages, windows and holds, and is never out of date.
@@ -30,9 +30,9 @@ pub type Plan {
   }
 
   // `not_before` never hides a start from R10, and has a time for every job that could move.
-  claim @stops.tracks(@windows) and @not_before.times.size == @holds.size
+  claim @window_load.tracks(@windows) and @not_before.times.size == @holds.size
   claim every rank, hold in @holds {
-    is_kept_out(hold, @stops.windows, @cores, @now, @not_before.times[rank])
+    is_kept_out(hold, @window_load.windows, @cores, @now, @not_before.times[rank])
       and if hold is some(span) and span.start > @now { @not_before.times[rank] < no_time }
   }
 
@@ -158,7 +158,7 @@ pub fn Plan.new(cores: Int, job_count: Size, window_count: Size = 0) -> Plan {
     windows: List.filled(window_count, none),
     holds: List.filled(job_count, none),
     timeline: Timeline(),
-    stops: Stops(window_count),
+    window_load: WindowLoad(window_count),
     not_before: Agenda(job_count),
   }
 }
@@ -191,7 +191,7 @@ pub fn Plan.set_window(edit self, index: Int, window: Span?) {
   if @windows[index] is some(span) { @timeline.add(span.start, span.end, -span.cores) }
   if window is some(span) { @timeline.add(span.start, span.end, span.cores) }
   @windows[index] = window
-  @stops.note_change(index)
+  @window_load.note_change(index)
 }
 
 // Replaces or removes a job's hold, whether or not the new one fits.
@@ -285,7 +285,7 @@ pub fn Plan.compress_once(edit self, edit freed_until: Int) -> Bool {
   var has_moved = false, next = 0
   while @not_before.first_before(freed_until, next) is some(job) {
     invariant 0 <= next <= @holds.size and @holds.size == old @holds.size
-    invariant @has_capacity_of(old self) and @stops.windows == @windows
+    invariant @has_capacity_of(old self) and @window_load.windows == @windows
     invariant freed_until >= old freed_until and @is_compressed(freed_until)
     invariant @took_turns_before(old @holds, next)
     invariant has_moved or @holds == old @holds
@@ -310,15 +310,15 @@ pub fn Plan.compress_once(edit self, edit freed_until: Int) -> Bool {
 
 // A window that was released or delayed may have left a gap for a job that had none.
 fn Plan.catch_up_with_windows(edit self) {
-  claim @stops.windows == @windows
+  claim @window_load.windows == @windows
 
-  freed_until = @stops.catch_up(@windows, @now)
-  if freed_until == @now { return }
+  reopened_until = @window_load.catch_up(@windows, @now)
+  if reopened_until == @now { return }
 
   var next = 0
   while @not_before.first_before(no_time, next) is some(rank) {
     invariant every other, hold in @holds {
-      from = if other < next { @now } else { freed_until }
+      from = if other < next { @now } else { reopened_until }
       is_kept_out(hold, @windows, @cores, from, @not_before.times[other])
         and @not_before.times[other] <= (old @not_before.times)[other]
     }
@@ -326,8 +326,9 @@ fn Plan.catch_up_with_windows(edit self) {
     decreases @holds.size - next
 
     if @not_before.times[rank] > @now and @holds[rank] is some(hold) {
-      start = @stops.first_gap(@cores - hold.cores, hold.end - hold.start, @now, freed_until)
-      if start < min(freed_until, @not_before.times[rank]) { @not_before.set(rank, start) }
+      start =
+        @window_load.first_gap(@cores - hold.cores, hold.end - hold.start, @now, reopened_until)
+      if start < min(reopened_until, @not_before.times[rank]) { @not_before.set(rank, start) }
     }
 
     next = rank + 1
@@ -337,7 +338,9 @@ fn Plan.catch_up_with_windows(edit self) {
 // Moves a job to its earliest fit, and returns whether it moved.
 fn Plan.take_turn(edit self, rank: Int, edit freed_until: Int) -> Bool {
   require 0 <= rank < @holds.size
-  proved require @now <= freed_until and @is_compressed(freed_until) and @stops.windows == @windows
+  proved require @now <= freed_until
+    and @is_compressed(freed_until)
+    and @window_load.windows == @windows
   claim freed_until >= old freed_until and @is_compressed(freed_until)
   claim @has_capacity_of(old self) and @holds.size == old @holds.size
   claim @holds == (old @holds).with_item_at(rank, @holds[rank])
@@ -377,7 +380,7 @@ fn Plan.take_turn(edit self, rank: Int, edit freed_until: Int) -> Bool {
     return true
   }
 
-  // A job that is reserved beyond the freed time may be one that doesn't fit between the stops.
+  // A job that is reserved beyond the freed time may be one that doesn't fit between the windows.
   if hold.start > freed_until { @update_not_before(rank) }
   false
 }
@@ -385,7 +388,7 @@ fn Plan.take_turn(edit self, rank: Int, edit freed_until: Int) -> Bool {
 // Returns a queued job's earliest fit, if that's before both its start and `freed_until`.
 fn Plan.earlier_fit(self, rank: Int, hold: Span, freed_until: Int) -> Int? {
   proved require 0 <= rank < @holds.size and @holds[rank] == hold
-  proved require @stops.windows == @windows and @is_settled(freed_until, rank)
+  proved require @window_load.windows == @windows and @is_settled(freed_until, rank)
   spec others = @holds.with_item_at(rank, none)
   spec length = hold.end - hold.start
   claim every start in @now..(result else hold.start) {
@@ -416,7 +419,7 @@ fn Plan.earlier_fit(self, rank: Int, hold: Span, freed_until: Int) -> Int? {
 fn Plan.update_not_before(edit self, rank: Int) {
   hold = @hold(rank)
   known = min(max(@not_before.times[rank], @now), hold.start)
-  start = @stops.first_gap(@cores - hold.cores, hold.end - hold.start, known, hold.start)
+  start = @window_load.first_gap(@cores - hold.cores, hold.end - hold.start, known, hold.start)
   if known < start < no_time { @not_before.set(rank, start) }
 }
 

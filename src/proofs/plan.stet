@@ -119,7 +119,9 @@ spec fn Plan.took_turns_before(self, before: [Span?], next: Int) -> Bool {
 
 // A job doesn't fit where the windows alone leave it no room.
 proof fn windows_rule_out(plan: Plan, rank: Int, hold: Span) {
-  require 0 <= rank < plan.holds.size, plan.holds[rank] == hold, plan.stops.windows == plan.windows
+  require 0 <= rank < plan.holds.size,
+    plan.holds[rank] == hold,
+    plan.window_load.windows == plan.windows
   claim every start in plan.now..min(plan.not_before.times[rank], hold.start) {
     not plan.fits(
       plan.holds.with_item_at(rank, none),
@@ -135,7 +137,7 @@ proof fn windows_rule_out(plan: Plan, rank: Int, hold: Span) {
 // The jobs that the windows keep out of the freed time would stay where they are in their turns.
 proof fn passed_over(plan: Plan, before: [Span?], freed_until: Int, from: Int, until: Int) {
   require 0 <= from <= until <= plan.holds.size, plan.took_turns_before(before, from)
-  require plan.stops.windows == plan.windows, plan.is_compressed(freed_until)
+  require plan.window_load.windows == plan.windows, plan.is_compressed(freed_until)
   require every rank in from..until { plan.not_before.times[rank] >= freed_until }
   claim plan.took_turns_before(before, until)
 

@@ -5,11 +5,11 @@ import ./timeline { Timeline }
 
 // It lags behind the plan, since most of the windows that an outage lifts book the same start
 // again.
-pub type Stops { pub readonly windows: List<Span?>, changed: List<Int>, timeline: Timeline }
+pub type WindowLoad { pub readonly windows: List<Span?>, changed: List<Int>, timeline: Timeline }
   claim every time: Int { @timeline.load(time) == held(@windows, time) }
 
 // Whether it has each of these windows, or has been told that it changed.
-pub spec fn Stops.tracks(self, windows: [Span?]) -> Bool {
+pub spec fn WindowLoad.tracks(self, windows: [Span?]) -> Bool {
   @windows.size == windows.size
     and every index, window in windows { @windows[index] == window or @changed.has(index) }
 }
@@ -24,39 +24,39 @@ pub spec fn rules_out(windows: [Span?], room: Int, length: Int, from: Int, until
   every start in from..until { is_blocked(windows, room, start, start + length) }
 }
 
-pub fn Stops.new(window_count: Size) -> Stops {
+pub fn WindowLoad.new(window_count: Size) -> WindowLoad {
   claim result.windows == List.filled(window_count, none)
 
-  Stops { windows: List.filled(window_count, none), changed: [], timeline: Timeline() }
+  WindowLoad { windows: List.filled(window_count, none), changed: [], timeline: Timeline() }
 }
 
-pub fn Stops.note_change(edit self, index: Int) { @changed.push(index) }
+pub fn WindowLoad.note_change(edit self, index: Int) { @changed.push(index) }
 
-// Returns the end of the time that the changes freed, or `now` if that's later.
-pub fn Stops.catch_up(edit self, windows: [Span?], now: Int) -> Int {
+// Returns the end of the last window that was moved or taken away, or `now` if that's later.
+pub fn WindowLoad.catch_up(edit self, windows: [Span?], now: Int) -> Int {
   proved require @tracks(windows)
   claim @windows == windows and result >= now
   claim every time: Int {
     if time >= result { held(@windows, time) >= held(old @windows, time) }
   }
 
-  var freed_until = now
+  var reopened_until = now
   while @changed.pop() is some(index) {
     if @windows[index] == windows[index] { continue }
     if @windows[index] is some(span) {
       @timeline.add(span.start, span.end, -span.cores)
-      freed_until = max(freed_until, span.end)
+      reopened_until = max(reopened_until, span.end)
     }
 
     if windows[index] is some(span) { @timeline.add(span.start, span.end, span.cores) }
     @windows[index] = windows[index]
   }
 
-  freed_until
+  reopened_until
 }
 
 // Returns the first start in earliest..latest that the windows don't block, or else `latest`.
-pub fn Stops.first_gap(self, room: Int, length: Int, earliest: Int, latest: Int) -> Int {
+pub fn WindowLoad.first_gap(self, room: Int, length: Int, earliest: Int, latest: Int) -> Int {
   require room >= 0, length > 0, earliest <= latest
   claim earliest <= result <= latest and rules_out(@windows, room, length, earliest, result)
 
