@@ -12,6 +12,10 @@ pub data Span { start: Int, end: Int, cores: Int } where start < end, cores > 0
 // A job is known by its rank, which is its place in queue order.
 pub data Reservation { rank: Int, hold: Span }
 
+// The `not_before` of a hold that R10 has yet to look at. It rules out no start, so the job gets a
+// turn in the next pass.
+const unexamined = Int.min_value()
+
 pub type Plan {
   pub readonly cores: Int,
   pub readonly outages: List<Span>,
@@ -20,8 +24,9 @@ pub type Plan {
   pub readonly now: Int = -1,         // R10 moves no job to a start before this.
   timeline: Timeline,
   window_load: WindowLoad,
-  // For each hold, a time before which the windows alone leave it no start. R10 passes over a job
-  // until time is freed beyond that, so those that don't fit between the windows cost it nothing.
+  // For each hold, a time before which the windows alone leave it no start, or `no_time` if it
+  // can't move at all. R10 passes over a job until time is freed beyond that, so those that don't
+  // fit between the windows cost it nothing.
   not_before: Agenda,
 }
   // The timeline is only an index of the outages, windows and holds, and is never out of date.
@@ -202,7 +207,7 @@ pub fn Plan.set_hold(edit self, rank: Int, hold: Span?) {
   if @holds[rank] is some(span) { @timeline.add(span.start, span.end, -span.cores) }
   if hold is some(span) { @timeline.add(span.start, span.end, span.cores) }
   @holds[rank] = hold
-  if hold is some(span) and span.start > @now { @not_before.set(rank, Int.min_value()) }
+  if hold is some(span) and span.start > @now { @not_before.set(rank, unexamined) }
 }
 
 // P1: returns the first start, from `now` on, at which a job fits beside all the holds.
@@ -299,7 +304,12 @@ pub fn Plan.compress_once(edit self, edit freed_until: Int) -> Bool {
 
     proof passed_over(self, old @holds, freed_until, next, job)
     spec before = self
-    if @take_turn(job, edit freed_until) { has_moved = true }
+    if @take_turn(job, edit freed_until) {
+      has_moved = true
+    } else {
+      @put_off_turn(job, freed_until)
+    }
+
     proof one_more_turn(before, self, old @holds, job)
     next = job + 1
   }
@@ -366,26 +376,15 @@ fn Plan.take_turn(edit self, rank: Int, edit freed_until: Int) -> Bool {
     @holds == old @holds
   }
 
-  // A job that can't move any more drops out of the passes until it gets a new hold.
-  if @holds[rank] is none or @hold(rank).start <= @now {
-    @not_before.set(rank, no_time)
-    return false
-  }
-
-  hold = @hold(rank)
-  if @earlier_fit(rank, hold, freed_until) is some(start) {
-    @move_hold(rank, start)
-    freed_until = max(freed_until, hold.end)
-    proof stays_settled(old self, self, freed_until)
-    return true
-  }
-
-  // A job that is reserved beyond the freed time may be one that doesn't fit between the windows.
-  if hold.start > freed_until { @update_not_before(rank) }
-  false
+  hold = @holds[rank] else return false
+  start = @earlier_fit(rank, hold, freed_until) else return false
+  @move_hold(rank, start)
+  freed_until = max(freed_until, hold.end)
+  proof stays_settled(old self, self, freed_until)
+  true
 }
 
-// Returns a queued job's earliest fit, if that's before both its start and `freed_until`.
+// Returns a job's earliest fit, if that's before both its start and `freed_until`.
 fn Plan.earlier_fit(self, rank: Int, hold: Span, freed_until: Int) -> Int? {
   proved require 0 <= rank < @holds.size and @holds[rank] == hold
   proved require @window_load.windows == @windows and @is_settled(freed_until, rank)
@@ -414,6 +413,16 @@ fn Plan.earlier_fit(self, rank: Int, hold: Span, freed_until: Int) -> Int? {
   latest = min(hold.start, limit + estimate)
   start = @timeline.first_gap(@cores - hold.cores, estimate, earliest, latest)
   if start < limit { start } else { none }
+}
+
+// Spares a job that didn't move from the passes that couldn't move it either.
+fn Plan.put_off_turn(edit self, rank: Int, freed_until: Int) {
+  if @holds[rank] is some(hold) and hold.start > @now {
+    // A job that is reserved beyond the freed time may be one that fits between no two windows.
+    if hold.start > freed_until { @update_not_before(rank) }
+  } else {
+    @not_before.set(rank, no_time)
+  }
 }
 
 fn Plan.update_not_before(edit self, rank: Int) {
