@@ -91,17 +91,14 @@ pub fn Calendar.next_announcement(self) -> Int? { @entries[try @unannounced.last
 
 pub fn Calendar.next_release(self) -> Int? { @releases.last()?.time }
 
-// R17. Returns the end of the time that was freed, or `now` if none was.
-pub fn Calendar.release(edit self, edit plan: Plan, now: Int) -> Int {
+// R17.
+pub fn Calendar.release(edit self, edit plan: Plan, now: Int) {
   proved require @describes(plan.windows, now)
   claim @describes(plan.windows, now)
     and @follows(old self)
     and plan.has_all_but_windows_of(old plan)
   claim every time: Int { plan.out_of_service(time) <= (old plan).out_of_service(time) }
-  claim every time: Int {
-    if time >= result { plan.out_of_service(time) == (old plan).out_of_service(time) }
-  }
-
+  claim if (old plan).knows_of_freed_time() { plan.knows_of_freed_time() }
   claim (old self).next_release() == now or identical(plan, old plan)
   claim every index, window in plan.windows {
     if window is some(span) {
@@ -114,18 +111,14 @@ pub fn Calendar.release(edit self, edit plan: Plan, now: Int) -> Int {
     }
   }
 
-  var freed_until = now
   while @releases.last() is some(release) and release.time == now {
     index = release.window_index
     @releases.pop()
     @entries[index].has_had_release = true
     if plan.windows[index] is some(span) and now < span.end {
       plan.set_window(index, if span.start < now { Span { ..span, end: now } } else { none })
-      freed_until = max(freed_until, span.end)
     }
   }
-
-  freed_until
 }
 
 // Books this second's windows for as long as they only take cores that are spare at their START,
@@ -142,6 +135,7 @@ pub fn Calendar.announce(edit self, edit plan: Plan, now: Int) -> List<Int> {
   }
 
   claim result.is_empty() or (old self).announces_at(now)
+  claim if (old plan).knows_of_freed_time() { plan.knows_of_freed_time() }
 
   var unbooked = List<Int>()
   while @unannounced.last() is some(index) and @entries[index].window.time == now {
@@ -164,12 +158,7 @@ pub fn Calendar.lift(edit self, edit plan: Plan, now: Int, drained: Int) -> List
   claim @describes(plan.windows, now) and plan.has_all_but_windows_of(old plan)
   claim @entries == old @entries
   claim every time: Int { plan.out_of_service(time) <= (old plan).out_of_service(time) }
-  claim every time: Int {
-    if @will_end_by(result, now, time) {
-      plan.out_of_service(time) == (old plan).out_of_service(time)
-    }
-  }
-
+  claim if (old plan).knows_of_freed_time() { plan.knows_of_freed_time() }
   claim every index, window in plan.windows {
     window == (old plan.windows)[index]
       or (window is none
@@ -216,6 +205,7 @@ pub fn Calendar.book(edit self, edit plan: Plan, indexes: [Int], now: Int, drain
     and plan.has_all_but_windows_of(old plan)
   claim is_part_of(old plan.windows, plan.windows)
   claim every index in indexes { plan.windows.get(index) is some(some(_)) }
+  claim plan.freed_until == (old plan).freed_until
   claim every time: Int { plan.out_of_service(time) >= (old plan).out_of_service(time) }
   claim every time: Int {
     if time < drained and (old plan).is_within_capacity(time) { plan.is_within_capacity(time) }

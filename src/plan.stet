@@ -1,6 +1,6 @@
 // Who holds which cores and when, and the planning decisions that are made from that alone.
 // Nothing here knows a job's runtime or a future record (R2).
-part proofs/plan
+part freed_time, proofs/plan
 
 import ./agenda { Agenda, no_time }
 import ./window_load { WindowLoad, rules_out }
@@ -19,9 +19,10 @@ const unexamined = Int.min_value()
 pub type Plan {
   pub readonly cores: Int,
   pub readonly outages: List<Span>,
-  pub readonly windows: List<Span?>,  // In input order, for each that is booked or has opened.
-  pub readonly holds: List<Span?>,    // By rank, for each job that is running or reserved.
-  pub readonly now: Int = -1,         // R10 moves no job to a start before this.
+  pub readonly windows: List<Span?>,   // In input order, for each that is booked or has opened.
+  pub readonly holds: List<Span?>,     // By rank, for each job that is running or reserved.
+  pub readonly now: Int = -1,          // R10 moves no job to a start before this.
+  pub readonly freed_until: Int = -1,  // See freed_time.stet.
   timeline: Timeline,
   window_load: WindowLoad,
   // For each hold, a time before which the windows alone leave it no start, or `no_time` if it
@@ -29,6 +30,8 @@ pub type Plan {
   // fit between the windows cost it nothing.
   not_before: Agenda,
 }
+  claim @now <= @freed_until
+
   // The timeline is only an index of the outages, windows and holds, and is never out of date.
   claim every time: Int {
     @timeline.load(time) == @out_of_service(time) + held(@holds, time)
@@ -91,24 +94,26 @@ pub spec fn Plan.is_within_capacity_from(self, start: Int) -> Bool {
   }
 }
 
-// Whether a hold fits beside `others` at no earlier start from `now` on.
-pub spec fn Plan.has_no_earlier_fit(self, others: [Span?], now: Int, hold: Span) -> Bool {
-  every start in now..hold.start {
+// Whether a hold fits beside `others` at no earlier start from `from` on.
+pub spec fn Plan.has_no_earlier_fit(self, others: [Span?], from: Int, hold: Span) -> Bool {
+  every start in from..hold.start {
     not @fits(others, start, start + hold.end - hold.start, hold.cores)
   }
 }
 
-// Whether this job has no earlier fit, with all other holds left in place.
-pub spec fn Plan.is_settled(self, now: Int, rank: Int) -> Bool {
+// Whether this job has no earlier fit from `from` on, with all other holds left in place.
+pub spec fn Plan.is_settled(self, from: Int, rank: Int) -> Bool {
   0 <= rank < @holds.size
     and @holds[rank] is some(hold)
-    and @has_no_earlier_fit(@holds.with_item_at(rank, none), now, hold)
+    and @has_no_earlier_fit(@holds.with_item_at(rank, none), from, hold)
+}
+
+pub spec fn Plan.is_settled_from(self, from: Int) -> Bool {
+  every rank, hold in @holds { hold is none or @is_settled(from, rank) }
 }
 
 // Whether no job has an earlier fit, so that a pass of R10 would move nothing.
-pub spec fn Plan.is_compressed(self, now: Int) -> Bool {
-  every rank, hold in @holds { hold is none or @is_settled(now, rank) }
-}
+pub spec fn Plan.is_compressed(self) -> Bool { @is_settled_from(@now) }
 
 // Whether a pass from the holds `before` left this job at the earliest fit that it had in its turn,
 // when the jobs ahead of it had moved and those behind it hadn't.
@@ -174,33 +179,69 @@ pub fn Plan.hold(self, rank: Int) -> Span {
 
 pub fn Plan.advance_to(edit self, now: Int) {
   require now >= @now
-  claim every from: Int {
-    if from >= now and (old self).is_compressed(old @now) { @is_compressed(from) }
-  }
+  claim if (old self).is_compressed() { @knows_of_freed_time() }
 
   @now = now
+  @freed_until = max(@freed_until, now)
 }
 
 pub fn Plan.add_outage(edit self, outage: Span) {
   claim @outages == old @outages + [outage]
+  claim if (old self).knows_of_freed_time() { @knows_of_freed_time() }
 
   @outages.push(outage)
   @timeline.add(outage.start, outage.end, outage.cores)
+  proof stays_settled(old self, self, @freed_until)
 }
 
 // Replaces or removes a window's seconds, whether or not the holds still fit.
 pub fn Plan.set_window(edit self, index: Int, window: Span?) {
   require 0 <= index < @windows.size
   claim @windows == (old @windows).with_item_at(index, window)
+  claim if (old self).knows_of_freed_time() { @knows_of_freed_time() }
 
-  if @windows[index] is some(span) { @timeline.add(span.start, span.end, -span.cores) }
+  if @windows[index] is some(span) {
+    @timeline.add(span.start, span.end, -span.cores)
+    @note_freed_time(span, window)
+  }
+
   if window is some(span) { @timeline.add(span.start, span.end, span.cores) }
   @windows[index] = window
   @window_load.note_change(index)
+  proof stays_settled(old self, self, @freed_until)
+}
+
+// Gives a job that has no hold its earliest fit, and returns that start.
+pub fn Plan.reserve(edit self, rank: Int, cores: Int, estimate: Int) -> Int {
+  require 0 <= rank < @holds.size, @holds[rank] is none
+  claim if (old self).is_within_capacity_from(@now) { @is_within_capacity_from(@now) }
+  claim if (old self).is_compressed() { @is_compressed() }
+  claim if (old self).knows_of_freed_time() { @knows_of_freed_time() }
+
+  start = @earliest_fit(@now, cores, estimate)
+  @write_hold(rank, Span { start, end: start + estimate, cores })
+  proof stays_settled(old self, self, @now)
+  proof stays_settled(old self, self, @freed_until)
+  start
 }
 
 // Replaces or removes a job's hold, whether or not the new one fits.
 pub fn Plan.set_hold(edit self, rank: Int, hold: Span?) {
+  require 0 <= rank < @holds.size
+  claim @holds == (old @holds).with_item_at(rank, hold)
+  claim if (old self).knows_of_freed_time() and (hold?.start else @now) <= @freed_until {
+    @knows_of_freed_time()
+  }
+
+  if @holds[rank] is some(span) { @note_freed_time(span, hold) }
+  @write_hold(rank, hold)
+  proof stays_settled(old self, self, @freed_until)
+}
+
+// Takes a reservation away until `put_back`, which frees its time only if it no longer fits.
+pub fn Plan.lift_hold(edit self, rank: Int) { @write_hold(rank, none) }
+
+fn Plan.write_hold(edit self, rank: Int, hold: Span?) {
   require 0 <= rank < @holds.size
   claim @holds == (old @holds).with_item_at(rank, hold)
 
@@ -238,35 +279,34 @@ pub spec fn Plan.can_book(self, window: Span, start: Int, drained: Int) -> Bool 
   @fits(@holds, start, min(start + window.end - window.start, drained), window.cores)
 }
 
-// R10: repeats whole passes until one moves nothing. `freed_until` is as in `compress_once`.
-pub fn Plan.compress(edit self, edit freed_until: Int) {
-  proved require @now <= freed_until and @is_compressed(freed_until)
+// R10: repeats whole passes until one moves nothing, which uses up the freed time. Returns a time
+// by which the old hold of each job that moved would have ended.
+pub fn Plan.compress(edit self) -> Int {
+  proved require @knows_of_freed_time()
   claim @has_capacity_of(old self) and @holds.size == old @holds.size
   claim every rank, hold in @holds { is_same_or_earlier(hold, (old @holds)[rank], @now) }
-  claim keeps_holds_after(@holds, old @holds, freed_until)
+  claim keeps_holds_after(@holds, old @holds, result)
   claim every time: Int {
     if (old self).is_within_capacity(time) { @is_within_capacity(time) }
   }
 
-  claim @is_compressed(@now)
+  claim @is_compressed() and not @has_freed_time()
   claim terminates
 
   loop {
     decreases total_wait(@holds, @now)
 
-    if not @compress_once(edit freed_until) { return }
+    if not @compress_once() { return @forget_freed_time() }
   }
 }
 
 // P2: one pass of R10 over the reservations. Returns whether any moved.
-//
-// An earlier fit has to start before `freed_until`, which grows as each move frees its old time.
-pub fn Plan.compress_once(edit self, edit freed_until: Int) -> Bool {
-  proved require @now <= freed_until and @is_compressed(freed_until)
-  claim freed_until >= old freed_until and @is_compressed(freed_until)
+pub fn Plan.compress_once(edit self) -> Bool {
+  proved require @knows_of_freed_time()
+  claim @freed_until >= old @freed_until and @knows_of_freed_time()
   claim @has_capacity_of(old self) and @holds.size == old @holds.size
   claim every rank, hold in @holds { is_same_or_earlier(hold, (old @holds)[rank], @now) }
-  claim keeps_holds_after(@holds, old @holds, freed_until)
+  claim keeps_holds_after(@holds, old @holds, @freed_until)
   claim every time: Int {
     if (old self).is_within_capacity(time) { @is_within_capacity(time) }
   }
@@ -275,12 +315,10 @@ pub fn Plan.compress_once(edit self, edit freed_until: Int) -> Bool {
   claim if result {
     total_wait(@holds, @now) < total_wait(old @holds, @now)
   } else {
-    @is_compressed(@now)
+    @is_compressed()
   }
 
-  claim if (old self).is_within_capacity_from(@now) and (old self).is_compressed(@now) {
-    not result
-  }
+  claim if (old self).is_within_capacity_from(@now) and (old self).is_compressed() { not result }
 
   // That includes the jobs that it passes over.
   claim every rank, hold in @holds { hold is none or @took_turn(old @holds, @now, rank) }
@@ -288,33 +326,29 @@ pub fn Plan.compress_once(edit self, edit freed_until: Int) -> Bool {
 
   @catch_up_with_windows()
   var has_moved = false, next = 0
-  while @not_before.first_before(freed_until, next) is some(job) {
+  while @not_before.first_before(@freed_until, next) is some(rank) {
     invariant 0 <= next <= @holds.size and @holds.size == old @holds.size
     invariant @has_capacity_of(old self) and @window_load.windows == @windows
-    invariant freed_until >= old freed_until and @is_compressed(freed_until)
+    invariant @freed_until >= old @freed_until and @knows_of_freed_time()
     invariant @took_turns_before(old @holds, next)
     invariant has_moved or @holds == old @holds
 
     // Until the first move, every job is as settled as it was at the start.
-    invariant if (old self).is_within_capacity_from(@now) and (old self).is_compressed(@now) {
-      not has_moved and @is_within_capacity_from(@now) and @is_compressed(@now)
+    invariant if (old self).is_within_capacity_from(@now) and (old self).is_compressed() {
+      not has_moved and @is_within_capacity_from(@now) and @is_compressed()
     }
 
     decreases @holds.size - next
 
-    proof passed_over(self, old @holds, freed_until, next, job)
+    proof passed_over(self, old @holds, next, rank)
     spec before = self
-    if @take_turn(job, edit freed_until) {
-      has_moved = true
-    } else {
-      @put_off_turn(job, freed_until)
-    }
+    if @take_turn(rank) { has_moved = true } else { @put_off_turn(rank) }
 
-    proof one_more_turn(before, self, old @holds, job)
-    next = job + 1
+    proof one_more_turn(before, self, old @holds, rank)
+    next = rank + 1
   }
 
-  proof passed_over(self, old @holds, freed_until, next, @holds.size)
+  proof passed_over(self, old @holds, next, @holds.size)
   has_moved
 }
 
@@ -346,16 +380,16 @@ fn Plan.catch_up_with_windows(edit self) {
 }
 
 // Moves a job to its earliest fit, and returns whether it moved.
-fn Plan.take_turn(edit self, rank: Int, edit freed_until: Int) -> Bool {
+fn Plan.take_turn(edit self, rank: Int) -> Bool {
   require 0 <= rank < @holds.size
-  proved require @now <= freed_until
-    and @is_compressed(freed_until)
+  proved require @now <= @freed_until
+    and @knows_of_freed_time()
     and @window_load.windows == @windows
-  claim freed_until >= old freed_until and @is_compressed(freed_until)
+  claim @freed_until >= old @freed_until and @knows_of_freed_time()
   claim @has_capacity_of(old self) and @holds.size == old @holds.size
   claim @holds == (old @holds).with_item_at(rank, @holds[rank])
   claim is_same_or_earlier(@holds[rank], (old @holds)[rank], @now)
-  claim keeps_holds_after(@holds, old @holds, freed_until)
+  claim keeps_holds_after(@holds, old @holds, @freed_until)
   claim every time: Int {
     if (old self).is_within_capacity(time) { @is_within_capacity(time) }
   }
@@ -377,17 +411,17 @@ fn Plan.take_turn(edit self, rank: Int, edit freed_until: Int) -> Bool {
   }
 
   hold = @holds[rank] else return false
-  start = @earlier_fit(rank, hold, freed_until) else return false
+  start = @earlier_fit(rank, hold) else return false
   @move_hold(rank, start)
-  freed_until = max(freed_until, hold.end)
-  proof stays_settled(old self, self, freed_until)
+  @free(hold)
+  proof stays_settled(old self, self, @freed_until)
   true
 }
 
 // Returns a job's earliest fit, if that's before both its start and `freed_until`.
-fn Plan.earlier_fit(self, rank: Int, hold: Span, freed_until: Int) -> Int? {
+fn Plan.earlier_fit(self, rank: Int, hold: Span) -> Int? {
   proved require 0 <= rank < @holds.size and @holds[rank] == hold
-  proved require @window_load.windows == @windows and @is_settled(freed_until, rank)
+  proved require @window_load.windows == @windows and @is_settled(@freed_until, rank)
   spec others = @holds.with_item_at(rank, none)
   spec length = hold.end - hold.start
   claim every start in @now..(result else hold.start) {
@@ -404,7 +438,7 @@ fn Plan.earlier_fit(self, rank: Int, hold: Span, freed_until: Int) -> Int? {
   }
 
   earliest = max(@not_before.times[rank], @now)
-  limit = min(hold.start, freed_until)
+  limit = min(hold.start, @freed_until)
   if earliest >= limit { return none }
 
   // The job already has its cores from its old start on, so it only needs room before that. This
@@ -416,10 +450,10 @@ fn Plan.earlier_fit(self, rank: Int, hold: Span, freed_until: Int) -> Int? {
 }
 
 // Spares a job that didn't move from the passes that couldn't move it either.
-fn Plan.put_off_turn(edit self, rank: Int, freed_until: Int) {
+fn Plan.put_off_turn(edit self, rank: Int) {
   if @holds[rank] is some(hold) and hold.start > @now {
     // A job that is reserved beyond the freed time may be one that fits between no two windows.
-    if hold.start > freed_until { @update_not_before(rank) }
+    if hold.start > @freed_until { @update_not_before(rank) }
   } else {
     @not_before.set(rank, no_time)
   }
@@ -432,7 +466,7 @@ fn Plan.update_not_before(edit self, rank: Int) {
   if known < start < no_time { @not_before.set(rank, start) }
 }
 
-// Unlike `set_hold`, this keeps what's known of where the job can't start.
+// Unlike `write_hold`, this keeps what's known of where the job can't start.
 fn Plan.move_hold(edit self, rank: Int, start: Int) {
   proved require @holds.get(rank) is some(some(hold)) and start <= hold.start
 
@@ -469,8 +503,8 @@ pub fn Plan.is_overloaded(self, time: Int) -> Bool {
   @timeline.first_gap(@cores, 1, time, time + 1) != time
 }
 
-// P3: puts back, in order, each lifted reservation that still fits (R9). The result has an item for
-// each of them, which is its hold if it was kept.
+// P3: puts back, in order, each lifted reservation that still fits (R9), and frees the time of the
+// rest. The result has an item for each of them, which is its hold if it was kept.
 pub fn Plan.put_back(edit self, lifted: [Reservation]) -> List<Span?> {
   claim @has_capacity_of(old self)
   claim result.size == lifted.size
@@ -490,6 +524,8 @@ pub fn Plan.put_back(edit self, lifted: [Reservation]) -> List<Span?> {
     }
   }
 
+  claim @freed_until >= old @freed_until
+  claim every at, kept in result { kept is not none or lifted[at].hold.end <= @freed_until }
   claim every at, kept in result { kept is none or @holds[lifted[at].rank] == kept }
   claim every rank, hold in @holds {
     hold == (old @holds)[rank]
@@ -513,7 +549,7 @@ pub fn Plan.put_back(edit self, lifted: [Reservation]) -> List<Span?> {
 
     if @holds[next.rank] is not none { panic("a lifted job has no hold") }
     hold: Span? = if @has_room_for(next.hold) { next.hold } else { none }
-    @set_hold(next.rank, hold)
+    if hold is none { @free(next.hold) } else { @write_hold(next.rank, hold) }
     kept.push(hold)
   }
 

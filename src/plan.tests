@@ -44,23 +44,48 @@ test "a window waits for the running jobs, and overlaps anything once they've dr
 }
 
 test "a pass leaves later reservations in place, so the spec's second example takes two" {
-  var plan = plan_with(4, [span(15, 25, 4), span(10, 15, 2)])
-  plan.add_outage(span(2, 5, 1))
+  var plan = plan_with(4, [span(0, 10, 4), span(10, 15, 2)])
   plan.advance_to(2)
-  var freed_until = 10
-  expect plan.compress_once(edit freed_until)
+  plan.add_outage(span(2, 5, 1))
+  plan.set_hold(0, span(15, 25, 4))
+  expect plan.compress_once()
   expect plan.holds == [span(15, 25, 4), span(2, 7, 2)]
-  expect plan.compress_once(edit freed_until)
+  expect plan.compress_once()
   expect plan.holds == [span(7, 17, 4), span(2, 7, 2)]
-  expect not plan.compress_once(edit freed_until)
+  expect not plan.compress_once()
 }
 
 test "a reservation can slide into a gap that is shorter than itself" {
-  var plan = plan_with(1, [span(0, 4, 1), span(5, 15, 1)])
+  var plan = plan_with(1, [span(0, 5, 1), span(5, 15, 1)])
   plan.advance_to(3)
-  var freed_until = 5
-  expect plan.compress_once(edit freed_until)
+  plan.set_hold(0, span(0, 4, 1))
+  expect plan.compress_once()
   expect plan.holds == [span(0, 4, 1), span(4, 14, 1)]
+}
+
+test "time is freed by what shrinks or goes, and not by what grows or is put back" {
+  var plan = Plan(2, 3, 1)
+  plan.advance_to(0)
+  for rank in 0..3 { expect plan.reserve(rank, 2, 10) == 10 * rank }
+  plan.set_hold(2, span(20, 35, 2))
+  plan.set_window(0, span(40, 50, 1))
+  plan.lift_hold(1)
+  _ = plan.put_back([Reservation { rank: 1, hold: span(10, 20, 2) }])
+  expect not plan.has_freed_time()
+
+  plan.set_hold(0, each(span(0, 4, 2), none))
+  expect plan.freed_until == 10
+
+  plan.lift_hold(1)
+  plan.add_outage(span(0, 11, 1))
+  _ = plan.put_back([Reservation { rank: 1, hold: span(10, 20, 2) }])
+  expect plan.freed_until == 20
+
+  plan.set_window(0, none)
+  expect plan.freed_until == 50
+
+  _ = plan.compress()
+  expect not plan.has_freed_time()
 }
 
 test "a reservation is put back beside those kept before it, and not those that were dropped" {

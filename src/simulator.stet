@@ -4,8 +4,8 @@ import sorted { SortedMap }
 import ./agenda { Agenda, no_time }
 import ./maintenance { Calendar, WindowOutcome }
 import ./plan {
-  Plan, Reservation, Span, failed, fits_until_horizon, held, held_after_drops, is_in_queue_order,
-  is_part_of, keeps_holds_after, late_reservations_can_stay, stays_settled,
+  Plan, Reservation, Span, failed, fits_until_horizon, held, is_in_queue_order, is_part_of,
+  keeps_holds_after, late_reservations_can_stay, repair_frees_enough,
 }
 import ./workload { Job, Outage, NewEstimate, Workload }
 
@@ -114,7 +114,6 @@ type Simulator {
   // When each running job's estimate is up. Only windows need this, so without any it stays empty,
   // or it would slow a replay by up to a fifth.
   hold_ends: SortedMap<Timed, ()> = SortedMap(),
-  freed_until: Int = -1,  // No time from here on was given up since the last compression.
   lost: Int = 0,
 }
   claim @plan.holds.size == @jobs.size == @starts.times.size and @plan.now == @now
@@ -174,9 +173,6 @@ spec fn Simulator.knows_of_begun_outages(self) -> Bool {
     every early in 0..late { @outages[early].time >= @outages[late].time }
   }
 }
-
-// What makes it safe for R10 to try only the starts before `freed_until`.
-spec fn Simulator.knows_of_freed_time(self) -> Bool { @plan.is_compressed(max(@now, @freed_until)) }
 
 // Whether this start keeps the job's promise, if it has one that no displacement has excused.
 spec fn Progress.may_start_at(self, start: Int, now: Int) -> Bool {
@@ -274,7 +270,7 @@ fn Simulator.new(input: Workload) -> Simulator {
   claim result.has_machine_of(input) and result.knows_of_begun_outages()
   claim result.outages.size == input.outages.size
   claim every progress in result.jobs { progress.displaced == 0 }
-  claim result.is_within_capacity() and result.plan.is_compressed(result.now)
+  claim result.is_within_capacity() and result.plan.is_compressed()
 
   // R4. The sort is stable, so ties stay in input order.
   order =
@@ -326,7 +322,7 @@ fn Simulator.next_event(self) -> Int? {
 }
 
 fn Simulator.run_through(edit self, time: Int) {
-  proved require @is_within_capacity() and @plan.is_compressed(@now) and @knows_of_begun_outages()
+  proved require @is_within_capacity() and @plan.is_compressed() and @knows_of_begun_outages()
 
   while @next_event() is some(now) and now <= time { @step(now) }
 }
@@ -334,9 +330,9 @@ fn Simulator.run_through(edit self, time: Int) {
 // R5.
 fn Simulator.step(edit self, now: Int) {
   require now > @now
-  proved require @is_within_capacity() and @plan.is_compressed(@now)
+  proved require @is_within_capacity() and @plan.is_compressed()
   proved require @knows_of_begun_outages() and every outage in @outages { outage.time >= now }
-  claim @is_within_capacity() and @plan.is_compressed(@now)
+  claim @is_within_capacity() and @plan.is_compressed()
   claim @knows_of_begun_outages() and @plan.cores == old @plan.cores
   claim every time: Int { @cores_out(time) == (old self).cores_out(time) }
   claim @ranks == old @ranks
@@ -398,7 +394,7 @@ fn Simulator.shorten_jobs(edit self) {
   claim @has_runs_of(old self)
   claim @has_promises_of(old self) and @has_displacements_of(old self)
   claim if (old self).is_within_capacity() { @is_within_capacity() }
-  claim if (old self).knows_of_freed_time() { @knows_of_freed_time() }
+  claim if (old @plan).knows_of_freed_time() { @plan.knows_of_freed_time() }
 
   while @shortenings.last() is some(shortening) and shortening.time == @now {
     @shorten(@ranks[shortening.job_index], shortening.estimate)
@@ -410,12 +406,10 @@ fn Simulator.shorten_jobs(edit self) {
 fn Simulator.shorten(edit self, rank: Int, estimate: Int) {
   claim @has_runs_of(old self)
   claim if (old self).is_within_capacity() { @is_within_capacity() }
-  claim if (old self).knows_of_freed_time() { @knows_of_freed_time() }
+  claim if (old @plan).knows_of_freed_time() { @plan.knows_of_freed_time() }
 
   if estimate >= @jobs[rank].estimate { return }
-  if @plan.holds[rank] is some(hold) { @freed_until = max(@freed_until, hold.end) }
   @set_estimate(rank, estimate)
-  proof stays_settled(old @plan, @plan, max(@now, @freed_until))
 }
 
 // Resizes the job's hold too, whether or not it then fits.
@@ -436,11 +430,9 @@ fn Simulator.set_estimate(edit self, rank: Int, estimate: Int) {
 // R17.
 fn Simulator.release_windows(edit self) {
   claim if (old self).is_within_capacity() { @is_within_capacity() }
-  claim if (old self).knows_of_freed_time() { @knows_of_freed_time() }
+  claim if (old @plan).knows_of_freed_time() { @plan.knows_of_freed_time() }
 
-  released_until = @calendar.release(edit @plan, @now)
-  @freed_until = max(@freed_until, released_until)
-  proof stays_settled(old @plan, @plan, max(@now, @freed_until))
+  @calendar.release(edit @plan, @now)
 }
 
 // R20.
@@ -448,7 +440,7 @@ fn Simulator.extend_jobs(edit self) {
   claim @only_extends(old self)
   claim @has_runs_of(old self)
   claim @has_promises_of(old self) and @has_displacements_of(old self)
-  claim if (old self).knows_of_freed_time() { @knows_of_freed_time() }
+  claim if (old @plan).knows_of_freed_time() { @plan.knows_of_freed_time() }
 
   // P10: every window and reservation stays where it is, and still has its cores.
   claim @plan.has_capacity_of(old @plan)
@@ -472,7 +464,7 @@ fn Simulator.extend(edit self, rank: Int, estimate: Int) {
   claim @only_extends(old self)
   claim @has_runs_of(old self)
   claim if (old self).is_within_capacity() { @is_within_capacity() }
-  claim if (old self).knows_of_freed_time() { @knows_of_freed_time() }
+  claim if (old @plan).knows_of_freed_time() { @plan.knows_of_freed_time() }
   claim @plan.holds == (old @plan.holds).with_item_at(rank, @plan.holds[rank])
 
   // The job gets no more than it asks for, and only less if that's in the past, or if its next
@@ -485,7 +477,6 @@ fn Simulator.extend(edit self, rank: Int, estimate: Int) {
 
   added = @added_time(rank, estimate) else return
   @set_estimate(rank, @plan.room_until(added) - @plan.hold(rank).start)
-  proof stays_settled(old @plan, @plan, max(@now, @freed_until))
 }
 
 // What this estimate would add to a running job's hold, from now on.
@@ -502,7 +493,7 @@ fn Simulator.end_jobs(edit self) {
   claim @has_runs_of(old self)
   claim @has_promises_of(old self) and @has_displacements_of(old self)
   claim if (old self).is_within_capacity() { @is_within_capacity() }
-  claim if (old self).knows_of_freed_time() { @knows_of_freed_time() }
+  claim if (old @plan).knows_of_freed_time() { @plan.knows_of_freed_time() }
 
   while @ends.first()?.key is some((time, rank)) and time <= @now { @end(rank) }
 }
@@ -514,7 +505,7 @@ fn Simulator.end_done_jobs(edit self) {
   claim @has_runs_of(old self)
   claim @has_promises_of(old self) and @has_displacements_of(old self)
   claim if (old self).is_within_capacity() { @is_within_capacity() }
-  claim if (old self).knows_of_freed_time() { @knows_of_freed_time() }
+  claim if (old @plan).knows_of_freed_time() { @plan.knows_of_freed_time() }
 
   ending = @ends.iter().less_than((@now + 1, 0)).map((end, _) => end.1)
   for rank in ending {
@@ -546,7 +537,7 @@ fn Simulator.begin_outages(edit self) -> Int? {
     result is none and @outages == old @outages
   }
 
-  claim if (old self).knows_of_freed_time() { @knows_of_freed_time() }
+  claim if (old @plan).knows_of_freed_time() { @plan.knows_of_freed_time() }
 
   var horizon: Int? = none
   while @outages.last() is some(outage) and outage.time == @now {
@@ -554,9 +545,7 @@ fn Simulator.begin_outages(edit self) -> Int? {
 
     span = Span { start: @now, end: @now + outage.duration, cores: outage.cores }
     if not @plan.has_room_for(span) { horizon = max(horizon else @now, span.end) }
-    spec before = @plan
     @plan.add_outage(span)
-    proof stays_settled(before, @plan, max(@now, @freed_until))
     @outages.pop()
   }
 
@@ -570,10 +559,9 @@ fn Simulator.announce_windows(edit self) -> List<Int> {
     if (old @plan).is_within_capacity(time) { @plan.is_within_capacity(time) }
   }
 
-  claim if (old self).knows_of_freed_time() { @knows_of_freed_time() }
+  claim if (old @plan).knows_of_freed_time() { @plan.knows_of_freed_time() }
 
   unbooked = @calendar.announce(edit @plan, @now)
-  proof stays_settled(old @plan, @plan, max(@now, @freed_until))
   unbooked
 }
 
@@ -593,28 +581,23 @@ fn Simulator.repair(edit self, outage_end: Int?, announced: [Int]) {
 
   claim @has_promises_of(old self)
   claim @is_within_capacity()
-  claim if (old self).knows_of_freed_time() { @knows_of_freed_time() }
+  claim if (old @plan).knows_of_freed_time() { @plan.knows_of_freed_time() }
 
   // Without an outage, R18 would book each window where it is, and R8 would kill nothing.
   has_outage = outage_end is not none
   drained = @drained()
-  windows = if has_outage { @lift_windows(drained) + announced } else { copy announced }
+  windows = if has_outage {
+    @calendar.lift(edit @plan, @now, drained) + announced
+  } else {
+    copy announced
+  }
+
   horizon = @calendar.latest_end(windows, drained, outage_end else @now)
   displaced = @keep_what_fits(horizon, has_outage, windows, drained)
   for rank in displaced.sorted() {
     @jobs[rank].displaced += 1
     _ = @reserve(rank)
   }
-}
-
-// Returns the booked windows that an outage might delay, which would free their time.
-fn Simulator.lift_windows(edit self, drained: Int) -> List<Int> {
-  claim if (old self).knows_of_freed_time() { @knows_of_freed_time() }
-
-  lifted = @calendar.lift(edit @plan, @now, drained)
-  @freed_until = @calendar.latest_end(lifted, @now, @freed_until)
-  proof stays_settled(old @plan, @plan, max(@now, @freed_until))
-  lifted
 }
 
 // When the last of the running jobs' holds ends, if the workload has windows.
@@ -655,7 +638,7 @@ fn Simulator.keep_what_fits(
   claim @calendar.follows(old @calendar) and is_part_of(old @plan.windows, @plan.windows)
   claim every index in windows { @plan.windows.get(index) is some(some(_)) }
   claim @is_within_capacity()
-  claim if (old self).knows_of_freed_time() { @knows_of_freed_time() }
+  claim if (old @plan).knows_of_freed_time() { @plan.knows_of_freed_time() }
 
   // R9, as if every reservation had been lifted.
   claim every rank, hold in old @plan.holds {
@@ -673,8 +656,7 @@ fn Simulator.keep_what_fits(
   @book_windows(windows, drained, horizon)
   spec left = @plan.holds
   dropped = @put_back(lifted)
-  proof held_after_drops(@plan.holds, old @plan.holds, @freed_until)
-  proof stays_settled(old @plan, @plan, max(@now, @freed_until))
+  proof repair_frees_enough(old @plan, @plan)
   prove every rank, hold in old @plan.holds {
     if hold is some(span) and @jobs[rank].state is :queued {
       @plan.was_put_back_if_it_fit(@running_holds(), rank, span)
@@ -728,10 +710,10 @@ fn Simulator.put_back(edit self, lifted: [Reservation]) -> List<Int> {
     any reservation in lifted { reservation.rank == rank }
   }
 
-  claim @freed_until >= old @freed_until
+  claim @plan.freed_until >= old @plan.freed_until
   claim every reservation in lifted {
     @plan.holds[reservation.rank] == reservation.hold
-      or (result.has(reservation.rank) and reservation.hold.end <= @freed_until)
+      or (result.has(reservation.rank) and reservation.hold.end <= @plan.freed_until)
   }
 
   claim every rank, hold in @plan.holds {
@@ -750,7 +732,7 @@ fn Simulator.put_back(edit self, lifted: [Reservation]) -> List<Int> {
       if kept[done] is some(hold) {
         @starts.times[lifted[done].rank] == hold.start
       } else {
-        dropped.has(lifted[done].rank) and lifted[done].hold.end <= @freed_until
+        dropped.has(lifted[done].rank)
       }
     }
 
@@ -758,7 +740,6 @@ fn Simulator.put_back(edit self, lifted: [Reservation]) -> List<Int> {
       @starts.set(reservation.rank, hold.start)
     } else {
       dropped.push(reservation.rank)
-      @freed_until = max(@freed_until, reservation.hold.end)
     }
   }
 
@@ -804,7 +785,7 @@ fn Simulator.lift_reservations_before(edit self, horizon: Int) -> List<Reservati
     }
 
     @starts.set(next.rank, no_time)
-    @plan.set_hold(next.rank, none)
+    @plan.lift_hold(next.rank)
     lifted.push(next)
     from = next.rank + 1
   }
@@ -816,8 +797,8 @@ fn Simulator.lift_reservations_before(edit self, horizon: Int) -> List<Reservati
 // have to be lifted first, so that only running jobs, outages and open windows count.
 fn Simulator.kill_excess(edit self) -> List<Int> {
   claim if result.is_empty() { identical(self, old self) }
-  claim @freed_until >= old @freed_until
-    and keeps_holds_after(@plan.holds, old @plan.holds, @freed_until)
+  claim @plan.freed_until >= old @plan.freed_until
+    and keeps_holds_after(@plan.holds, old @plan.holds, @plan.freed_until)
   claim every rank, hold in @plan.holds {
     hold == (old @plan.holds)[rank] or @jobs[rank].state is :running
   }
@@ -840,25 +821,22 @@ fn Simulator.kill_excess(edit self) -> List<Int> {
   killed
 }
 
-// R10. Each reservation was at its earliest fit when it was last placed or checked, and only freed
-// time can give it an earlier one.
+// R10.
 fn Simulator.compress(edit self) {
-  proved require @knows_of_freed_time()
+  proved require @plan.knows_of_freed_time()
   claim @plan.has_capacity_of(old @plan)
   claim @has_runs_of(old self)
   claim if (old self).is_within_capacity() { @is_within_capacity() }
-  claim @plan.is_compressed(@now)
+  claim @plan.is_compressed()
 
-  if @freed_until <= @now { return }
+  if not @plan.has_freed_time() { return }
 
-  @plan.compress(edit @freed_until)
-
-  // Each job that moved was reserved before what `freed_until` has grown to.
+  moved_before = @plan.compress()
   var next = 0
-  while @starts.first_before(@freed_until, next) is some(rank) {
+  while @starts.first_before(moved_before, next) is some(rank) {
     invariant next >= 0 and @starts.times.size == @jobs.size
     invariant every other, start in @starts.times {
-      if other < next and (old @starts.times)[other] < @freed_until {
+      if other < next and (old @starts.times)[other] < moved_before {
         @plan.holds[other]?.start == start
       } else {
         start == (old @starts.times)[other]
@@ -868,15 +846,13 @@ fn Simulator.compress(edit self) {
     @starts.set(rank, @plan.hold(rank).start)
     next = rank + 1
   }
-
-  @freed_until = @now
 }
 
 // R11.
 fn Simulator.submit_jobs(edit self) {
   claim @has_displacements_of(old self) and @has_runs_of(old self)
   claim if (old self).is_within_capacity() { @is_within_capacity() }
-  claim if (old self).plan.is_compressed(@now) { @plan.is_compressed(@now) }
+  claim if (old self).plan.is_compressed() { @plan.is_compressed() }
 
   claim @submitted >= old @submitted
   claim every rank, progress in @jobs {
@@ -909,13 +885,12 @@ fn Simulator.start_jobs(edit self) {
   }
 }
 
-// The job either has this hold as its reservation, or has none.
 fn Simulator.start(edit self, rank: Int, hold: Span) {
   proved require 0 <= rank < @jobs.size and (@plan.holds[rank] else hold) == hold
   proved require hold.start == @now and @jobs[rank].is_size_of(hold)
   proved require @jobs[rank].may_start_at(@now, @now)
 
-  if @plan.holds[rank] is none { @plan.set_hold(rank, hold) } else { @starts.set(rank, no_time) }
+  if @starts.times[rank] != no_time { @starts.set(rank, no_time) }
   @jobs[rank].state = :running
   _ = @running.put((@now, rank), ())
   if not @plan.windows.is_empty() { _ = @hold_ends.put((hold.end, rank), ()) }
@@ -928,40 +903,32 @@ fn Simulator.reserve(edit self, rank: Int) -> Int {
   require @jobs[rank].state is not :ended(_)
   proved require @jobs[rank].promised is none or @jobs[rank].displaced > 0
   claim if (old self).is_within_capacity() { @is_within_capacity() }
-  claim if (old self).plan.is_compressed(@now) { @plan.is_compressed(@now) }
-  claim if (old self).knows_of_freed_time() { @knows_of_freed_time() }
+  claim if (old self).plan.is_compressed() { @plan.is_compressed() }
+  claim if (old @plan).knows_of_freed_time() { @plan.knows_of_freed_time() }
 
-  cores = @jobs[rank].job.cores
-  estimate = @jobs[rank].estimate
-  start = @plan.earliest_fit(@now, cores, estimate)
-  hold = Span { start, end: start + estimate, cores }
+  start = @plan.reserve(rank, @jobs[rank].job.cores, @jobs[rank].estimate)
 
   // A job that's reserved for this second can't move up, so it needn't queue until R12.
   if start == @now {
-    @start(rank, hold)
+    @start(rank, @plan.hold(rank))
   } else {
-    @plan.set_hold(rank, hold)
     @starts.set(rank, start)
     @jobs[rank].state = :queued
   }
 
-  proof stays_settled(old @plan, @plan, @now)
-  proof stays_settled(old @plan, @plan, max(@now, @freed_until))
   start
 }
 
 // Takes a running job off the machine, and returns when it had started.
 fn Simulator.stop(edit self, rank: Int) -> Int {
   require 0 <= rank < @jobs.size, @jobs[rank].state is :running
-  claim if (old self).knows_of_freed_time() { @knows_of_freed_time() }
+  claim if (old @plan).knows_of_freed_time() { @plan.knows_of_freed_time() }
 
   hold = @plan.hold(rank)
   _ = @ends.remove((@end_time(rank), rank))
   _ = @running.remove((hold.start, rank))
   _ = @hold_ends.remove((hold.end, rank))
   @plan.set_hold(rank, none)
-  @freed_until = max(@freed_until, hold.end)
-  proof stays_settled(old @plan, @plan, max(@now, @freed_until))
   hold.start
 }
 

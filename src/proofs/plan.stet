@@ -1,18 +1,18 @@
 // Why the simulator's shortcuts are safe.
 part of plan
 
-// Only freed time can give a job an earlier fit.
-pub proof fn stays_settled(before: Plan, after: Plan, now: Int) {
+// No job gains an earlier fit from `from` on, unless some cores were given up from then on.
+proof fn stays_settled(before: Plan, after: Plan, from: Int) {
   require after.cores == before.cores, after.holds.size == before.holds.size
   require every time: Int {
-    if time >= now {
+    if time >= from {
       after.out_of_service(time) >= before.out_of_service(time)
         and held(after.holds, time) >= held(before.holds, time)
     }
   }
 
   claim every rank, hold in after.holds {
-    if hold == before.holds[rank] and before.is_settled(now, rank) { after.is_settled(now, rank) }
+    if hold == before.holds[rank] and before.is_settled(from, rank) { after.is_settled(from, rank) }
   }
 }
 
@@ -27,9 +27,20 @@ pub proof fn held_at_most(a: [Span?], a_time: Int, b: [Span?], b_time: Int) {
   }
 }
 
-pub proof fn held_after_drops(after: [Span?], before: [Span?], from: Int) {
-  require keeps_holds_after(after, before, from)
-  claim every time: Int { time < from or held(before, time) <= held(after, time) }
+// A repair needn't free the time of the reservations that it lifts and puts back. It's enough to
+// free that of the holds that it takes away for good.
+pub proof fn repair_frees_enough(before: Plan, after: Plan) {
+  require after.cores == before.cores, after.freed_until >= before.freed_until
+  require every time: Int { after.out_of_service(time) >= before.out_of_service(time) }
+  require is_part_of(after.holds, before.holds)
+  require keeps_holds_after(after.holds, before.holds, after.freed_until)
+  claim if before.knows_of_freed_time() { after.knows_of_freed_time() }
+
+  prove every time: Int {
+    time < after.freed_until or held(before.holds, time) <= held(after.holds, time)
+  }
+
+  stays_settled(before, after, after.freed_until)
 }
 
 // If all is within capacity now and from `horizon` on, and nothing starts in between, then all is
@@ -135,10 +146,10 @@ proof fn windows_rule_out(plan: Plan, rank: Int, hold: Span) {
 }
 
 // The jobs that the windows keep out of the freed time would stay where they are in their turns.
-proof fn passed_over(plan: Plan, before: [Span?], freed_until: Int, from: Int, until: Int) {
+proof fn passed_over(plan: Plan, before: [Span?], from: Int, until: Int) {
   require 0 <= from <= until <= plan.holds.size, plan.took_turns_before(before, from)
-  require plan.window_load.windows == plan.windows, plan.is_compressed(freed_until)
-  require every rank in from..until { plan.not_before.times[rank] >= freed_until }
+  require plan.window_load.windows == plan.windows, plan.knows_of_freed_time()
+  require every rank in from..until { plan.not_before.times[rank] >= plan.freed_until }
   claim plan.took_turns_before(before, until)
 
   prove every rank in from..until {
