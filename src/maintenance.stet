@@ -91,6 +91,9 @@ pub fn Calendar.next_announcement(self) -> Int? { @entries[try @unannounced.last
 
 pub fn Calendar.next_release(self) -> Int? { @releases.last()?.time }
 
+// If this is false, no window is booked.
+pub fn Calendar.may_have_bookings(self) -> Bool { not @starts.is_empty() }
+
 // R17.
 pub fn Calendar.release(edit self, edit plan: Plan, now: Int) {
   proved require @describes(plan.windows, now)

@@ -1,12 +1,12 @@
 // Replays a workload by R4 to R13 and R16 to R21, visiting only the seconds at which something
 // happens.
-import sorted { SortedMap }
 import ./agenda { Agenda, no_time }
 import ./maintenance { Calendar, WindowOutcome }
 import ./plan {
   Plan, Reservation, Span, failed, fits_until_horizon, held, is_in_queue_order, is_part_of,
   keeps_holds_after, late_reservations_can_stay, repair_frees_enough,
 }
+import ./running { Running }
 import ./workload { Job, Outage, NewEstimate, Workload }
 
 pub type Status = done | timeout
@@ -95,9 +95,6 @@ fn Progress.outcome(self) -> Outcome {
   Outcome { job: @job, promised, displaced: @displaced, run }
 }
 
-// A time and a job's rank, so that jobs with the same time come in queue order.
-type Timed = (Int, Int)
-
 type Simulator {
   jobs: List<Progress>,            // By rank, which is a job's place in queue order.
   ranks: List<Int>,                // In input order.
@@ -106,19 +103,14 @@ type Simulator {
   outages: List<Outage>,           // Likewise.
   calendar: Calendar,
   plan: Plan,
-  now: Int = -1,                                // The second of the latest step.
-  submitted: Int = 0,                           // The jobs below this rank have been submitted.
-  starts: Agenda,                               // When each reservation starts.
-  running: SortedMap<Timed, ()> = SortedMap(),  // When each running job started.
-  ends: SortedMap<Timed, ()> = SortedMap(),     // When each running job will end.
-  // When each running job's estimate is up. Only windows need this, so without any it stays empty,
-  // or it would slow a replay by up to a fifth.
-  hold_ends: SortedMap<Timed, ()> = SortedMap(),
+  running: Running,
+  starts: Agenda,      // When each reservation starts.
+  now: Int = -1,       // The second of the latest step.
+  submitted: Int = 0,  // The jobs below this rank have been submitted.
   lost: Int = 0,
 }
   claim @plan.holds.size == @jobs.size == @starts.times.size and @plan.now == @now
-  claim @running.is_valid()
-  claim @hold_ends.is_valid() and @calendar.describes(@plan.windows, @now)
+  claim @calendar.describes(@plan.windows, @now)
 
   // R2: the plan knows of no outage before it begins.
   claim every outage in @plan.outages { outage.start <= @now }
@@ -129,9 +121,7 @@ type Simulator {
     if hold is some(span) {
       @jobs[rank].is_size_of(span)
         and if @jobs[rank].state is :running {
-          span.start <= @now
-            and @running.has((span.start, rank))
-            and (@plan.windows.size == 0 or @hold_ends.has((span.end, rank)))
+          span.start <= @now and @running.has(rank, span)
         } else {
           @jobs[rank].state is :queued and @starts.times[rank] == span.start
         }
@@ -252,9 +242,9 @@ spec fn only_delays_unopened(after: [Span?], before: [Span?], now: Int) -> Bool 
   }
 }
 
-// Whether every running job's hold has ended by `time`. It only matters to windows.
+// Whether every running job's hold has ended by `time`.
 spec fn Simulator.is_drained_by(self, time: Int) -> Bool {
-  @plan.windows.size == 0 or every rank, hold in @plan.holds {
+  every rank, hold in @plan.holds {
     if hold is some(span) and @jobs.get(rank)?.state is some(:running) { span.end <= time }
   }
 }
@@ -296,6 +286,7 @@ fn Simulator.new(input: Workload) -> Simulator {
     outages: input.outages.sorted_by(outage => -outage.time),
     calendar: Calendar(input.windows, input.releases),
     plan: Plan(input.cores, order.size, input.windows.size),
+    running: Running(has_windows: not input.windows.is_empty()),
     starts: Agenda(order.size),
   }
 }
@@ -305,7 +296,7 @@ fn Simulator.next_event(self) -> Int? {
     @shortenings.last()?.time,
     @calendar.next_release(),
     @extensions.last()?.time,
-    @ends.first().map(end => end.key.0),
+    @running.first_to_end().map(end => end.0),
     @outages.last()?.time,
     @calendar.next_announcement(),
     @jobs.get(@submitted)?.job.submit,
@@ -414,17 +405,11 @@ fn Simulator.shorten(edit self, rank: Int, estimate: Int) {
 
 // Resizes the job's hold too, whether or not it then fits.
 fn Simulator.set_estimate(edit self, rank: Int, estimate: Int) {
-  is_running = @jobs[rank].state is :running
-  if is_running { _ = @ends.remove((@end_time(rank), rank)) }
   @jobs[rank].estimate = estimate
-
   hold = @plan.holds[rank] else return
-  @plan.set_hold(rank, Span { ..hold, end: hold.start + estimate })
-  if is_running and @hold_ends.remove((hold.end, rank)) is not none {
-    _ = @hold_ends.put((hold.start + estimate, rank), ())
-  }
-
-  if is_running { _ = @ends.put((@end_time(rank), rank), ()) }
+  end = hold.start + estimate
+  @plan.set_hold(rank, Span { ..hold, end })
+  if @jobs[rank].state is :running { @running.resize(rank, hold, end, @jobs[rank].job.runtime) }
 }
 
 // R17.
@@ -495,7 +480,7 @@ fn Simulator.end_jobs(edit self) {
   claim if (old self).is_within_capacity() { @is_within_capacity() }
   claim if (old @plan).knows_of_freed_time() { @plan.knows_of_freed_time() }
 
-  while @ends.first()?.key is some((time, rank)) and time <= @now { @end(rank) }
+  while @running.first_to_end() is some((time, rank)) and time <= @now { @end(rank) }
 }
 
 // The part of R7 that no extension can change, so it can come first and free their cores.
@@ -507,7 +492,7 @@ fn Simulator.end_done_jobs(edit self) {
   claim if (old self).is_within_capacity() { @is_within_capacity() }
   claim if (old @plan).knows_of_freed_time() { @plan.knows_of_freed_time() }
 
-  ending = @ends.iter().less_than((@now + 1, 0)).map((end, _) => end.1)
+  ending = @running.ending_by(@now)
   for rank in ending {
     if @is_done(rank) { @end(rank) }
   }
@@ -585,31 +570,59 @@ fn Simulator.repair(edit self, outage_end: Int?, announced: [Int]) {
 
   // Without an outage, R18 would book each window where it is, and R8 would kill nothing.
   has_outage = outage_end is not none
-  drained = @drained()
-  windows = if has_outage {
-    @calendar.lift(edit @plan, @now, drained) + announced
-  } else {
-    copy announced
-  }
-
-  horizon = @calendar.latest_end(windows, drained, outage_end else @now)
-  displaced = @keep_what_fits(horizon, has_outage, windows, drained)
+  windows = if has_outage { @lift_windows() + announced } else { copy announced }
+  horizon = @horizon(windows, outage_end else @now)
+  displaced = @keep_what_fits(horizon, has_outage, windows)
   for rank in displaced.sorted() {
     @jobs[rank].displaced += 1
     _ = @reserve(rank)
   }
 }
 
-// When the last of the running jobs' holds ends, if the workload has windows.
+// Lifts the booked windows that an outage might delay, and returns them in R18's order.
+fn Simulator.lift_windows(edit self) -> List<Int> {
+  claim @drains_before_each_booking()
+  claim if (old @plan).knows_of_freed_time() { @plan.knows_of_freed_time() }
+
+  if not @calendar.may_have_bookings() { return [] }
+  drained = @drained()
+  @calendar.lift(edit @plan, @now, drained)
+}
+
+// Whether no booked window meets a running job.
+spec fn Simulator.drains_before_each_booking(self) -> Bool {
+  every window in @plan.windows {
+    if window is some(span) { span.start < @now or @is_drained_by(span.start) }
+  }
+}
+
+// Returns a time, from `earliest` on, by which these windows will have ended.
+fn Simulator.horizon(self, windows: [Int], earliest: Int) -> Int {
+  claim result >= earliest and @will_book_before(windows, result)
+
+  if windows.is_empty() { return earliest }
+  @calendar.latest_end(windows, @drained(), earliest)
+}
+
+// Whether these windows will end by `horizon`, whichever running job they wait for.
+spec fn Simulator.will_book_before(self, windows: [Int], horizon: Int) -> Bool {
+  @calendar.will_end_by(windows, @now, horizon) and every rank, hold in @plan.holds {
+    if hold is some(span) and @jobs.get(rank)?.state is some(:running) {
+      @calendar.will_end_by(windows, span.end, horizon)
+    }
+  }
+}
+
+// When the last of the running jobs' holds ends.
 fn Simulator.drained(self) -> Int {
   claim result >= @now and @is_drained_by(result)
   claim every time: Int {
-    if time >= @now and @is_drained_by(time) { @plan.windows.size == 0 or result <= time }
+    if time >= @now and @is_drained_by(time) { result <= time }
   }
 
-  (end, rank) = @hold_ends.last()?.key else return @now
+  (end, rank) = @running.last_to_drain() else return @now
   is_current = @jobs[rank].state is :running and @plan.hold(rank).end == end and end > @now
-  if not is_current { panic("`hold_ends` is up to date") }
+  if not is_current { panic("`running` is up to date") }
   end
 }
 
@@ -621,14 +634,10 @@ fn Simulator.keep_what_fits(
   horizon: Int,
   has_outage: Bool,
   windows: [Int],
-  drained: Int,
 ) -> List<Int> {
-  proved require horizon >= @now and drained >= @now and @is_drained_by(drained)
-  proved require @calendar.will_end_by(windows, drained, horizon)
+  proved require horizon >= @now and @will_book_before(windows, horizon)
   proved require if has_outage {
-    horizon > @now and @plan.is_within_capacity_from(horizon) and every window in @plan.windows {
-      if window is some(span) { span.start < @now or span.start >= drained }
-    }
+    horizon > @now and @plan.is_within_capacity_from(horizon) and @drains_before_each_booking()
   } else {
     @is_within_capacity()
   }
@@ -650,10 +659,10 @@ fn Simulator.keep_what_fits(
   lifted = @lift_reservations_before(horizon)
   killed = if has_outage { @kill_excess() } else { List<Int>() }
   prove @is_within_capacity() by {
-    if has_outage { fits_until_horizon(@plan, @now, drained, horizon) }
+    if has_outage { fits_until_horizon(@plan, @now, horizon) }
   }
 
-  @book_windows(windows, drained, horizon)
+  @book_windows(windows, horizon)
   spec left = @plan.holds
   dropped = @put_back(lifted)
   proof repair_frees_enough(old @plan, @plan)
@@ -670,10 +679,9 @@ fn Simulator.keep_what_fits(
   killed + dropped
 }
 
-// R18. `drained` is from before the kills, which may have brought it forward.
-fn Simulator.book_windows(edit self, windows: [Int], drained: Int, horizon: Int) {
-  proved require drained >= @now and @is_drained_by(drained)
-  proved require @calendar.will_end_by(windows, drained, horizon)
+// R18.
+fn Simulator.book_windows(edit self, windows: [Int], horizon: Int) {
+  proved require @will_book_before(windows, horizon)
   proved require every rank, hold in @plan.holds {
     if hold is some(span) { @jobs[rank].state is :running or span.start >= horizon }
   }
@@ -686,9 +694,10 @@ fn Simulator.book_windows(edit self, windows: [Int], drained: Int, horizon: Int)
     }
   }
 
-  end = @drained()
-  @calendar.book(edit @plan, windows, @now, end)
-  prove every time in end..horizon { @plan.windows.size == 0 or held(@plan.holds, time) == 0 }
+  if windows.is_empty() { return }
+  drained = @drained()
+  @calendar.book(edit @plan, windows, @now, drained)
+  prove every time in drained..horizon { held(@plan.holds, time) == 0 }
 }
 
 // The holds by rank, without the reservations.
@@ -812,7 +821,7 @@ fn Simulator.kill_excess(edit self) -> List<Int> {
     or every rank, hold in @plan.holds { hold is none or @jobs[rank].state is :queued }
 
   var killed = List<Int>()
-  while @plan.is_overloaded(@now) and @running.last()?.key is some((_, rank)) {
+  while @plan.is_overloaded(@now) and @running.last_started() is some(rank) {
     start = @stop(rank)
     @lost += @jobs[rank].job.cores * (@now - start)
     killed.push(rank)
@@ -892,9 +901,7 @@ fn Simulator.start(edit self, rank: Int, hold: Span) {
 
   if @starts.times[rank] != no_time { @starts.set(rank, no_time) }
   @jobs[rank].state = :running
-  _ = @running.put((@now, rank), ())
-  if not @plan.windows.is_empty() { _ = @hold_ends.put((hold.end, rank), ()) }
-  _ = @ends.put((@end_time(rank), rank), ())
+  @running.add(rank, hold, @jobs[rank].job.runtime)
 }
 
 // Gives a job that has no hold its earliest fit, and returns that start.
@@ -925,17 +932,9 @@ fn Simulator.stop(edit self, rank: Int) -> Int {
   claim if (old @plan).knows_of_freed_time() { @plan.knows_of_freed_time() }
 
   hold = @plan.hold(rank)
-  _ = @ends.remove((@end_time(rank), rank))
-  _ = @running.remove((hold.start, rank))
-  _ = @hold_ends.remove((hold.end, rank))
+  @running.remove(rank, hold, @jobs[rank].job.runtime)
   @plan.set_hold(rank, none)
   hold.start
-}
-
-// When a running job reaches its runtime or its current estimate.
-fn Simulator.end_time(self, rank: Int) -> Int {
-  hold = @plan.hold(rank)
-  min(hold.start + @jobs[rank].job.runtime, hold.end)
 }
 
 // The first reservation in queue order, from the rank `from` on, that starts before `time`.

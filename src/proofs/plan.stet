@@ -44,19 +44,16 @@ pub proof fn repair_frees_enough(before: Plan, after: Plan) {
 }
 
 // If all is within capacity now and from `horizon` on, and nothing starts in between, then all is
-// within capacity in between. A window may start in between once the running jobs have `drained`.
-pub proof fn fits_until_horizon(plan: Plan, now: Int, drained: Int, horizon: Int) {
+// within capacity in between. A window may start in between once the running jobs have drained.
+pub proof fn fits_until_horizon(plan: Plan, now: Int, horizon: Int) {
   require now < horizon
   require plan.is_within_capacity(now), plan.is_within_capacity_from(horizon)
   require every outage in plan.outages { outage.start <= now }
-  require every window in plan.windows {
-    if window is some(span) { span.start <= now or span.start >= drained }
-  }
-
   require every hold in plan.holds {
-    if hold is some(span) {
-      span.start >= horizon
-        or (span.start <= now and (plan.windows.size == 0 or span.end <= drained))
+    if hold is some(span) and span.start < horizon {
+      span.start <= now and every window in plan.windows {
+        if window is some(booked) { booked.start <= now or booked.start >= span.end }
+      }
     }
   }
 
