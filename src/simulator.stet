@@ -104,7 +104,10 @@ type Simulator {
   calendar: Calendar,
   plan: Plan,
   running: Running,
-  starts: Agenda,      // When each reservation starts.
+  starts: Agenda,  // When each reservation starts, unless it's in `due`.
+  // The jobs that have just reserved this very second. They can't move before R12 starts them, and
+  // a trip through `starts` would slow a replay by up to a fifth.
+  due: List<Int> = [],
   now: Int = -1,       // The second of the latest step.
   submitted: Int = 0,  // The jobs below this rank have been submitted.
   lost: Int = 0,
@@ -123,7 +126,8 @@ type Simulator {
         and if @jobs[rank].state is :running {
           span.start <= @now and @running.has(rank, span)
         } else {
-          @jobs[rank].state is :queued and @starts.times[rank] == span.start
+          @jobs[rank].state is :queued
+            and (@starts.times[rank] == span.start or (span.start == @now and @due.has(rank)))
         }
     }
   }
@@ -258,7 +262,7 @@ spec fn Simulator.has_jobs(self, jobs: [Job]) -> Bool {
 fn Simulator.new(input: Workload) -> Simulator {
   claim result.has_jobs(input.jobs) and result.calendar.is_for(input.windows)
   claim result.has_machine_of(input) and result.knows_of_begun_outages()
-  claim result.outages.size == input.outages.size
+  claim result.outages.size == input.outages.size and result.due.is_empty()
   claim every progress in result.jobs { progress.displaced == 0 }
   claim result.is_within_capacity() and result.plan.is_compressed()
 
@@ -314,6 +318,7 @@ fn Simulator.next_event(self) -> Int? {
 
 fn Simulator.run_through(edit self, time: Int) {
   proved require @is_within_capacity() and @plan.is_compressed() and @knows_of_begun_outages()
+  proved require @due.is_empty()
 
   while @next_event() is some(now) and now <= time { @step(now) }
 }
@@ -321,9 +326,9 @@ fn Simulator.run_through(edit self, time: Int) {
 // R5.
 fn Simulator.step(edit self, now: Int) {
   require now > @now
-  proved require @is_within_capacity() and @plan.is_compressed()
+  proved require @is_within_capacity() and @plan.is_compressed() and @due.is_empty()
   proved require @knows_of_begun_outages() and every outage in @outages { outage.time >= now }
-  claim @is_within_capacity() and @plan.is_compressed()
+  claim @is_within_capacity() and @plan.is_compressed() and @due.is_empty()
   claim @knows_of_begun_outages() and @plan.cores == old @plan.cores
   claim every time: Int { @cores_out(time) == (old self).cores_out(time) }
   claim @ranks == old @ranks
@@ -555,6 +560,7 @@ fn Simulator.announce_windows(edit self) -> List<Int> {
 fn Simulator.repair(edit self, outage_end: Int?, announced: [Int]) {
   proved require @plan.is_within_capacity_from(outage_end else @now)
   proved require if outage_end is some(end) { end > @now }
+  proved require @due.is_empty()
   claim if outage_end is none { @has_runs_of(old self) }
   claim @calendar.follows(old @calendar)
   claim every index, window in old @plan.windows {
@@ -635,7 +641,7 @@ fn Simulator.keep_what_fits(
   has_outage: Bool,
   windows: [Int],
 ) -> List<Int> {
-  proved require horizon >= @now and @will_book_before(windows, horizon)
+  proved require horizon >= @now and @will_book_before(windows, horizon) and @due.is_empty()
   proved require if has_outage {
     horizon > @now and @plan.is_within_capacity_from(horizon) and @drains_before_each_booking()
   } else {
@@ -767,6 +773,7 @@ spec fn Simulator.is_lifted(self, reservation: Reservation) -> Bool {
 
 // Returns them in queue order.
 fn Simulator.lift_reservations_before(edit self, horizon: Int) -> List<Reservation> {
+  proved require @due.is_empty()
   claim every reservation in result { @is_lifted(reservation) }
   claim is_in_queue_order(result.map(reservation => reservation.rank))
   claim is_part_of(@plan.holds, old @plan.holds)
@@ -884,22 +891,26 @@ fn Simulator.submit_jobs(edit self) {
 
 // R12.
 fn Simulator.start_jobs(edit self) {
-  claim identical(@plan, old @plan)
+  claim identical(@plan, old @plan) and @due.is_empty()
   claim @has_runs_of(old self)
   claim @has_promises_of(old self) and @has_displacements_of(old self)
 
-  while @reservation_before(@now + 1) is some(next) {
-    if next.hold.start != @now { panic("each reservation's start has a step") }
-    @start(next.rank, next.hold)
+  while @due.last() is some(rank) {
+    @start(rank)
+    @due.pop()
+  }
+
+  while @starts.first_before(@now + 1) is some(rank) {
+    @start(rank)
+    @starts.set(rank, no_time)
   }
 }
 
-fn Simulator.start(edit self, rank: Int, hold: Span) {
-  proved require 0 <= rank < @jobs.size and (@plan.holds[rank] else hold) == hold
-  proved require hold.start == @now and @jobs[rank].is_size_of(hold)
-  proved require @jobs[rank].may_start_at(@now, @now)
+fn Simulator.start(edit self, rank: Int) {
+  require 0 <= rank < @jobs.size, @jobs[rank].state is :queued
 
-  if @starts.times[rank] != no_time { @starts.set(rank, no_time) }
+  hold = @plan.hold(rank)
+  if hold.start != @now { panic("each reservation's start has a step") }
   @jobs[rank].state = :running
   @running.add(rank, hold, @jobs[rank].job.runtime)
 }
@@ -914,15 +925,8 @@ fn Simulator.reserve(edit self, rank: Int) -> Int {
   claim if (old @plan).knows_of_freed_time() { @plan.knows_of_freed_time() }
 
   start = @plan.reserve(rank, @jobs[rank].job.cores, @jobs[rank].estimate)
-
-  // A job that's reserved for this second can't move up, so it needn't queue until R12.
-  if start == @now {
-    @start(rank, @plan.hold(rank))
-  } else {
-    @starts.set(rank, start)
-    @jobs[rank].state = :queued
-  }
-
+  @jobs[rank].state = :queued
+  if start == @now { @due.push(rank) } else { @starts.set(rank, start) }
   start
 }
 
@@ -938,7 +942,7 @@ fn Simulator.stop(edit self, rank: Int) -> Int {
 }
 
 // The first reservation in queue order, from the rank `from` on, that starts before `time`.
-fn Simulator.reservation_before(self, time: Int, from: Int = 0) -> Reservation? {
+fn Simulator.reservation_before(self, time: Int, from: Int) -> Reservation? {
   rank = try @starts.first_before(time, from)
   start = @starts.times[rank]
   hold = @plan.hold(rank)
