@@ -187,12 +187,12 @@ pub fn Calendar.lift(edit self, edit plan: Plan, now: Int, drained: Int) -> List
   lifted.sorted_by(index => (@entries[index].window.time, index))
 }
 
-// Returns a time, from `horizon` on, by which these windows will have ended wherever they're
+// Returns a time, from `earliest` on, by which these windows will have ended wherever they're
 // booked.
-pub fn Calendar.latest_end(self, indexes: [Int], drained: Int, horizon: Int) -> Int {
-  claim result >= horizon and @will_end_by(indexes, drained, result)
+pub fn Calendar.latest_end(self, indexes: [Int], drained: Int, earliest: Int) -> Int {
+  claim result >= earliest and @will_end_by(indexes, drained, result)
 
-  var latest = horizon
+  var latest = earliest
   for index in indexes {
     latest = max(latest, max(@entries[index].start, drained) + @entries[index].window.duration)
   }

@@ -1,6 +1,6 @@
 // Replays a workload by R4 to R13 and R16 to R21, visiting only the seconds at which something
 // happens.
-part repair
+part repair, proofs/repair
 
 import ./agenda { Agenda, no_time }
 import ./maintenance { Calendar, WindowOutcome }
@@ -372,8 +372,8 @@ fn Simulator.step(edit self, now: Int) {
   @extend_jobs()
   @end_jobs()
   outage_end = @begin_outages()
-  announced = @announce_windows()
-  if outage_end is not none or not announced.is_empty() { @repair(outage_end, announced) }
+  unbooked = @announce_windows()
+  if outage_end is not none or not unbooked.is_empty() { @repair(outage_end, unbooked) }
   @compress()
   @submit_jobs()
   @start_jobs()
