@@ -17,14 +17,10 @@ pub fn Plan.has_freed_time(self) -> Bool { @freed_until > @now }
 
 fn Plan.free(edit self, span: Span) { @freed_until = max(@freed_until, span.end) }
 
-// For a hold or a window that is about to change. It frees nothing if it only grows longer.
-fn Plan.note_freed_time(edit self, before: Span, after: Span?) {
-  only_grows = after is some(span) and span.covers(before)
-  if not only_grows { @free(before) }
-}
-
-fn Span.covers(self, other: Span) -> Bool {
-  @start <= other.start and @end >= other.end and @cores >= other.cores
+// A hold that is replaced by one that covers it, as in an extension, frees nothing.
+fn covers(after: Span?, before: Span) -> Bool {
+  span = after else return false
+  span.start <= before.start and span.end >= before.end and span.cores >= before.cores
 }
 
 // For when R10 has finished. Returns where the freed time ended.

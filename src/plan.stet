@@ -201,8 +201,8 @@ pub fn Plan.set_window(edit self, index: Int, window: Span?) {
   claim if (old self).knows_of_freed_time() { @knows_of_freed_time() }
 
   if @windows[index] is some(span) {
+    @free(span)
     @timeline.add(span.start, span.end, -span.cores)
-    @note_freed_time(span, window)
   }
 
   if window is some(span) { @timeline.add(span.start, span.end, span.cores) }
@@ -233,7 +233,7 @@ pub fn Plan.set_hold(edit self, rank: Int, hold: Span?) {
     @knows_of_freed_time()
   }
 
-  if @holds[rank] is some(span) { @note_freed_time(span, hold) }
+  if @holds[rank] is some(span) and not covers(hold, span) { @free(span) }
   @write_hold(rank, hold)
   proof stays_settled(old self, self, @freed_until)
 }
@@ -343,7 +343,6 @@ pub fn Plan.compress_once(edit self) -> Bool {
     proof passed_over(self, old @holds, next, rank)
     spec before = self
     if @take_turn(rank) { has_moved = true } else { @put_off_turn(rank) }
-
     proof one_more_turn(before, self, old @holds, rank)
     next = rank + 1
   }
@@ -382,9 +381,7 @@ fn Plan.catch_up_with_windows(edit self) {
 // Moves a job to its earliest fit, and returns whether it moved.
 fn Plan.take_turn(edit self, rank: Int) -> Bool {
   require 0 <= rank < @holds.size
-  proved require @now <= @freed_until
-    and @knows_of_freed_time()
-    and @window_load.windows == @windows
+  proved require @knows_of_freed_time() and @window_load.windows == @windows
   claim @freed_until >= old @freed_until and @knows_of_freed_time()
   claim @has_capacity_of(old self) and @holds.size == old @holds.size
   claim @holds == (old @holds).with_item_at(rank, @holds[rank])
@@ -412,8 +409,7 @@ fn Plan.take_turn(edit self, rank: Int) -> Bool {
 
   hold = @holds[rank] else return false
   start = @earlier_fit(rank, hold) else return false
-  @move_hold(rank, start)
-  @free(hold)
+  @move_hold(rank, hold, start)
   proof stays_settled(old self, self, @freed_until)
   true
 }
@@ -467,10 +463,10 @@ fn Plan.update_not_before(edit self, rank: Int) {
 }
 
 // Unlike `write_hold`, this keeps what's known of where the job can't start.
-fn Plan.move_hold(edit self, rank: Int, start: Int) {
-  proved require @holds.get(rank) is some(some(hold)) and start <= hold.start
+fn Plan.move_hold(edit self, rank: Int, hold: Span, start: Int) {
+  proved require 0 <= rank < @holds.size and @holds[rank] == hold and start <= hold.start
 
-  hold = @hold(rank)
+  @free(hold)
   end = start + hold.end - hold.start
   @timeline.add(start, hold.start, hold.cores)
   @timeline.add(end, hold.end, -hold.cores)

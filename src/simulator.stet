@@ -537,7 +537,7 @@ fn Simulator.compress(edit self) {
 }
 
 // R11.
-fn Simulator.submit_jobs(edit self) {
+inline fn Simulator.submit_jobs(edit self) {
   claim @has_displacements_of(old self) and @has_runs_of(old self)
   claim if (old self).is_within_capacity() { @is_within_capacity() }
   claim if (old self).plan.is_compressed() { @plan.is_compressed() }
@@ -562,16 +562,13 @@ fn Simulator.submit_jobs(edit self) {
 }
 
 // R12.
-fn Simulator.start_jobs(edit self) {
+inline fn Simulator.start_jobs(edit self) {
   claim identical(@plan, old @plan) and @due.is_empty()
   claim @has_runs_of(old self)
   claim @has_promises_of(old self) and @has_displacements_of(old self)
 
-  while @due.last() is some(rank) {
-    @start(rank)
-    @due.pop()
-  }
-
+  for at in 0..@due.size { @start(@due[at]) }
+  @due.clear()
   while @starts.first_before(@now + 1) is some(rank) {
     @start(rank)
     @starts.set(rank, no_time)

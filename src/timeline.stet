@@ -53,7 +53,8 @@ pub fn Timeline.add(edit self, start: Int, end: Int, cores: Int) {
 
 // Returns the first start, from `earliest` on, after which the load stays within `room` for
 // `length` seconds. The seconds from `latest` on count as free, so the result is at most that.
-pub fn Timeline.first_gap(self, room: Int, length: Int, earliest: Int, latest: Int) -> Int {
+// It's inline since R10 calls it for each job in each pass.
+pub inline fn Timeline.first_gap(self, room: Int, length: Int, earliest: Int, latest: Int) -> Int {
   require room >= 0, length > 0, earliest <= latest
   claim earliest <= result <= latest
   claim @stays_within(room, result, min(result + length, latest))
