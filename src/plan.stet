@@ -545,7 +545,8 @@ pub fn Plan.put_back(edit self, lifted: [Reservation]) -> List<Span?> {
 
     if @holds[next.rank] is not none { panic("a lifted job has no hold") }
     hold: Span? = if @has_room_for(next.hold) { next.hold } else { none }
-    if hold is none { @free(next.hold) } else { @write_hold(next.rank, hold) }
+    if hold is none { @free(next.hold) }
+    @write_hold(next.rank, hold)
     kept.push(hold)
   }
 

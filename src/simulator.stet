@@ -567,7 +567,13 @@ inline fn Simulator.start_jobs(edit self) {
   claim @has_runs_of(old self)
   claim @has_promises_of(old self) and @has_displacements_of(old self)
 
-  for at in 0..@due.size { @start(@due[at]) }
+  for at in 0..@due.size {
+    invariant @due == old @due
+    invariant every rank in @due[..at] { 0 <= rank < @jobs.size and @jobs[rank].state is :running }
+
+    @start(@due[at])
+  }
+
   @due.clear()
   while @starts.first_before(@now + 1) is some(rank) {
     @start(rank)
