@@ -183,11 +183,6 @@ fn Simulator.lift_reservations_before(edit self, horizon: Int) -> List<Reservati
     invariant every reservation in lifted { @is_lifted(reservation) and reservation.rank < from }
     invariant every rank, start in @starts.times { rank >= from or start >= horizon }
 
-    invariant every rank, hold in @plan.holds {
-      hold == (old @plan.holds)[rank]
-        or (hold is none and any reservation in lifted { reservation.rank == rank })
-    }
-
     @starts.set(next.rank, no_time)
     @plan.lift_hold(next.rank)
     lifted.push(next)

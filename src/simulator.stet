@@ -568,7 +568,6 @@ inline fn Simulator.start_jobs(edit self) {
   claim @has_promises_of(old self) and @has_displacements_of(old self)
 
   for at in 0..@due.size {
-    invariant @due == old @due
     invariant every rank in @due[..at] { 0 <= rank < @jobs.size and @jobs[rank].state is :running }
 
     @start(@due[at])

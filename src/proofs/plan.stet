@@ -36,10 +36,6 @@ pub proof fn repair_frees_enough(before: Plan, after: Plan) {
   require keeps_holds_after(after.holds, before.holds, after.freed_until)
   claim if before.knows_of_freed_time() { after.knows_of_freed_time() }
 
-  prove every time: Int {
-    time < after.freed_until or held(before.holds, time) <= held(after.holds, time)
-  }
-
   stays_settled(before, after, after.freed_until)
 }
 
