@@ -3,8 +3,8 @@
 part freed_time, proofs/plan
 
 import ./agenda { Agenda, no_time }
-import ./window_load { WindowLoad, rules_out }
 import ./timeline { Timeline }
+import ./window_load { WindowLoad, rules_out }
 
 // Some cores for the seconds start..end: a job's hold, an outage or a window.
 pub data Span { start: Int, end: Int, cores: Int } where start < end, cores > 0

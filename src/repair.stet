@@ -5,7 +5,7 @@
 // - `outage_end` is when the last of the new outages that took more than spare cores ends.
 // - `drained` is when the last running job's hold ends. A window that starts later can't be
 //   delayed.
-// - `horizon` is a time by which those outages and the `unbooked` windows have all ended. A
+// - `horizon` is a time by which those outages and the windows to book have all ended. A
 //   reservation that starts later still fits, and can't be what keeps another out.
 part of simulator
 
@@ -49,7 +49,7 @@ fn Simulator.announce_windows(edit self) -> List<Int> {
   @calendar.announce(edit @plan, @now)
 }
 
-// `unbooked` has the new windows that didn't find spare cores.
+// R8, R18 and R9. `unbooked` has this second's windows that `announce_windows` left to book.
 fn Simulator.repair(edit self, outage_end: Int?, unbooked: [Int]) {
   proved require @plan.is_within_capacity_from(outage_end else @now) and @due.is_empty()
   proved require if outage_end is some(end) { end > @now }
@@ -79,7 +79,7 @@ fn Simulator.repair(edit self, outage_end: Int?, unbooked: [Int]) {
 }
 
 // Returns the ranks of the jobs that were killed or lost their reservations.
-fn Simulator.make_room_for_outages(edit self, outage_end: Int, new_windows: [Int]) -> List<Int> {
+fn Simulator.make_room_for_outages(edit self, outage_end: Int, unbooked: [Int]) -> List<Int> {
   proved require outage_end > @now and @plan.is_within_capacity_from(outage_end)
   proved require @due.is_empty()
   claim @calendar.follows(old @calendar)
@@ -90,17 +90,17 @@ fn Simulator.make_room_for_outages(edit self, outage_end: Int, new_windows: [Int
     }
   }
 
-  claim every index in new_windows { @plan.windows.get(index) is some(some(_)) }
+  claim every index in unbooked { @plan.windows.get(index) is some(some(_)) }
   claim @is_within_capacity() and @kept_just_what_fit(old @plan.holds)
   claim if (old @plan).knows_of_freed_time() { @plan.knows_of_freed_time() }
 
-  unbooked = @lift_windows() + new_windows
-  horizon = @horizon(unbooked, outage_end)
+  to_book = @lift_windows() + unbooked
+  horizon = @horizon(to_book, outage_end)
   spec before = @plan
   lifted = @lift_reservations_before(horizon)
   killed = @kill_excess()  // R8.
   proof fits_until_horizon(@plan, @now, horizon)
-  @book_windows(unbooked, horizon)  // R18.
+  @book_windows(to_book, horizon)  // R18.
   spec left = @plan.holds
   dropped = @put_back(lifted)  // R9.
   proof repair_frees_enough(before, @plan)
@@ -139,11 +139,11 @@ fn Simulator.lift_windows(edit self) -> List<Int> {
 }
 
 // Returns a time, from `earliest` on, by which these windows will have ended, wherever they book.
-fn Simulator.horizon(self, unbooked: [Int], earliest: Int) -> Int {
-  claim result >= earliest and @will_book_before(unbooked, result)
+fn Simulator.horizon(self, to_book: [Int], earliest: Int) -> Int {
+  claim result >= earliest and @will_book_before(to_book, result)
 
-  if unbooked.is_empty() { return earliest }
-  @calendar.latest_end(unbooked, @drained(), earliest)
+  if to_book.is_empty() { return earliest }
+  @calendar.latest_end(to_book, @drained(), earliest)
 }
 
 // When the last of the running jobs' holds ends.
@@ -230,8 +230,8 @@ fn Simulator.kill_excess(edit self) -> List<Int> {
 }
 
 // R18. The reservations before `horizon` have been lifted, so that only running jobs count.
-fn Simulator.book_windows(edit self, unbooked: [Int], horizon: Int) {
-  proved require @will_book_before(unbooked, horizon)
+fn Simulator.book_windows(edit self, to_book: [Int], horizon: Int) {
+  proved require @will_book_before(to_book, horizon)
   proved require every rank, hold in @plan.holds {
     if hold is some(span) { @jobs[rank].state is :running or span.start >= horizon }
   }
@@ -244,9 +244,9 @@ fn Simulator.book_windows(edit self, unbooked: [Int], horizon: Int) {
     }
   }
 
-  if unbooked.is_empty() { return }
+  if to_book.is_empty() { return }
   drained = @drained()
-  @calendar.book(edit @plan, unbooked, @now, drained)
+  @calendar.book(edit @plan, to_book, @now, drained)
   prove every time in drained..horizon { held(@plan.holds, time) == 0 }
 }
 
@@ -314,10 +314,10 @@ spec fn Simulator.drains_before_each_booking(self) -> Bool {
 }
 
 // Whether these windows will end by `horizon`, whichever running job they wait for.
-spec fn Simulator.will_book_before(self, unbooked: [Int], horizon: Int) -> Bool {
-  @calendar.will_end_by(unbooked, @now, horizon) and every rank, hold in @plan.holds {
+spec fn Simulator.will_book_before(self, to_book: [Int], horizon: Int) -> Bool {
+  @calendar.will_end_by(to_book, @now, horizon) and every rank, hold in @plan.holds {
     if hold is some(span) and @jobs.get(rank)?.state is some(:running) {
-      @calendar.will_end_by(unbooked, span.end, horizon)
+      @calendar.will_end_by(to_book, span.end, horizon)
     }
   }
 }

@@ -304,8 +304,8 @@ fn Simulator.next_event(self) -> Int? {
 
   // A loop, since building a list of them for each step slows a replay by up to 3%.
   var next: Int? = none
-  for due in times {
-    if due is some(time) { next = min(time, next else time) }
+  for event in times {
+    if event is some(time) { next = min(time, next else time) }
   }
 
   next
@@ -369,11 +369,16 @@ fn Simulator.step(edit self, now: Int) {
   @plan.advance_to(now)
   @shorten_jobs()
   @release_windows()
+  spec released = @plan.windows
   @extend_jobs()
   @end_jobs()
   outage_end = @begin_outages()
   unbooked = @announce_windows()
   if outage_end is not none or not unbooked.is_empty() { @repair(outage_end, unbooked) }
+
+  // Only a release and the repair can change a booking.
+  prove only_delays_unopened(released, old @plan.windows, now)
+  prove only_delays_unopened(@plan.windows, released, now)
   @compress()
   @submit_jobs()
   @start_jobs()
@@ -536,7 +541,7 @@ fn Simulator.compress(edit self) {
   }
 }
 
-// R11.
+// R11. This and `start_jobs` are inline, which saves a replay about 1%.
 inline fn Simulator.submit_jobs(edit self) {
   claim @has_displacements_of(old self) and @has_runs_of(old self)
   claim if (old self).is_within_capacity() { @is_within_capacity() }
