@@ -101,6 +101,10 @@ pub fn Calendar.release(edit self, edit plan: Plan, now: Int) {
     and @follows(old self)
     and plan.has_all_but_windows_of(old plan)
   claim every time: Int { plan.out_of_service(time) <= (old plan).out_of_service(time) }
+  claim every time: Int {
+    if time >= plan.freed_until { plan.out_of_service(time) == (old plan).out_of_service(time) }
+  }
+
   claim if (old plan).knows_of_freed_time() { plan.knows_of_freed_time() }
   claim (old self).next_release() == now or identical(plan, old plan)
   claim every index, window in plan.windows {
@@ -161,6 +165,12 @@ pub fn Calendar.lift(edit self, edit plan: Plan, now: Int, drained: Int) -> List
   claim @describes(plan.windows, now) and plan.has_all_but_windows_of(old plan)
   claim @entries == old @entries
   claim every time: Int { plan.out_of_service(time) <= (old plan).out_of_service(time) }
+  claim every time: Int {
+    if @will_end_by(result, now, time) {
+      plan.out_of_service(time) == (old plan).out_of_service(time)
+    }
+  }
+
   claim if (old plan).knows_of_freed_time() { plan.knows_of_freed_time() }
   claim every index, window in plan.windows {
     window == (old plan.windows)[index]

@@ -179,7 +179,7 @@ pub fn Plan.hold(self, rank: Int) -> Span {
 
 pub fn Plan.advance_to(edit self, now: Int) {
   require now >= @now
-  claim if (old self).is_compressed() { @knows_of_freed_time() }
+  claim if (old self).is_compressed() { @is_compressed() and @knows_of_freed_time() }
 
   @now = now
   @freed_until = max(@freed_until, now)
